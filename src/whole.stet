@@ -4,6 +4,8 @@ import big
 
 pub type Whole = small(Int) | large(big.Integer)
 
+pub spec fn magnitude(n: Int) -> Int { max(n, -n) }
+
 pub spec fn Whole.value(self) -> Int {
   match self {
     :small(n) => n
@@ -88,7 +90,7 @@ pub fn Whole.negated(self) -> Whole {
 }
 
 pub fn Whole.abs(self) -> Whole {
-  claim result.value() == max(@value(), -@value())
+  claim result.value() == magnitude(@value())
 
   if @sign() < 0 { @negated() } else { self }
 }
@@ -142,7 +144,7 @@ pub spec fn gcd(a: Int, b: Int) -> Int {
 }
 
 pub fn Whole.gcd(self, other: Whole) -> Whole {
-  claim result.value() == gcd(max(@value(), -@value()), max(other.value(), -other.value()))
+  claim result.value() == gcd(magnitude(@value()), magnitude(other.value()))
 
   var a = @abs(), b = other.abs()
   spec wanted = gcd(a.value(), b.value())
@@ -153,4 +155,29 @@ pub fn Whole.gcd(self, other: Whole) -> Whole {
   }
 
   a
+}
+
+pub spec fn lcm(a: Int, b: Int) -> Int {
+  if gcd(a, b) == 0 { 0 } else { a / gcd(a, b) * b }
+}
+
+pub fn Whole.lcm(self, other: Whole) -> Whole {
+  claim result.value() == lcm(magnitude(@value()), magnitude(other.value()))
+
+  division = @abs().divided_by(@gcd(other)) else return :small(0)
+  division.quotient.times(other.abs())
+}
+
+// The remainder that has the sign of the divisor.
+pub spec fn modulo(a: Int, b: Int) -> Int? {
+  if b == 0 { return none }
+  remainder = a % b
+  if remainder != 0 and (remainder < 0) != (b < 0) { remainder + b } else { remainder }
+}
+
+pub fn Whole.modulo(self, divisor: Whole) -> Whole? {
+  claim modulo(@value(), divisor.value()) == if result is some(n) { some(n.value()) } else { none }
+
+  remainder = (try @divided_by(divisor)).remainder
+  if remainder.sign() == -divisor.sign() { remainder.plus(divisor) } else { remainder }
 }
