@@ -1,0 +1,101 @@
+// Reads an author's template, in which each line declares variables or states a condition.
+import scan { Scanner }
+import ./formula { Condition }
+import ./meaning
+import ./syntax
+import ./variable { Variable, are_in_range }
+
+pub data Requirement { condition: Condition, line: Int }
+pub data Template { variables: List<Variable> = [], requirements: List<Requirement> = [] }
+
+// Lines and columns count from 1.
+pub data Mistake { line: Int, column: Int, message: Text }
+
+// What it means for a combination of values to be valid.
+pub spec fn Template.is_satisfied_by(self, values: [Int]) -> Bool {
+  are_in_range(@variables, values)
+    and every requirement in @requirements { meaning.holds(requirement.condition, values) }
+}
+
+pub fn parse(text: Str) -> Template {
+  var template = Template {}
+  for index, content in text.trim_prefix("\u{feff}").lines() {
+    line = index + 1
+    template.read_line(content, line) catch failure {
+      match failure {
+        scan.ParseError(e) => fail Mistake { line, column: e.column, message: e.message }
+        TooDeep(_) => fail Mistake { line, column: 1, message: "this line is nested too deeply" }
+      }
+    }
+  }
+
+  template
+}
+
+fn Template.read_line(edit self, content: Str, line: Int) {
+  var input = scan.new(content, scan.Comments { line: "#" })
+  if input.skip_to_token() is none { return }
+  if input.eat_keyword("require", syntax.name_bytes) {
+    @add_requirement(syntax.read_condition(edit input, @variables), line)
+  } else {
+    @read_declaration(edit input)
+  }
+
+  if input.skip_to_token() is not none { fail input.error("expected the end of the line") }
+}
+
+// The sides of an `and` are kept apart, so that each can be solved or tested as early as it can.
+fn Template.add_requirement(edit self, take condition: Condition, line: Int) {
+  match take condition {
+    :both(left, right) => {
+      @add_requirement(left, line)
+      @add_requirement(right, line)
+    }
+    single => @requirements.push(Requirement { condition: single, line })
+  }
+}
+
+// Reads a line such as `a, b in -9..9`.
+fn Template.read_declaration(edit self, edit input: Scanner) {
+  var names = List<Text>()
+  loop {
+    names.push(@read_new_name(edit input, names))
+    if not input.eat_token(",") { break }
+  }
+
+  if not input.eat_keyword("in", syntax.name_bytes) {
+    fail input.error("expected `in` and a range, or a line that starts with `require`")
+  }
+
+  low = read_bound(edit input)
+  input.expect_token("..")
+  high = read_bound(edit input)
+  if low > high {
+    fail input.error("the range is empty: write its lower end first")
+  }
+
+  for name in take names { @variables.push(Variable { name, low, high }) }
+}
+
+fn Template.read_new_name(self, edit input: Scanner, on_this_line: [Text]) -> Text {
+  if not (input.skip_to_token() is some(first) and first.is_letter()) {
+    fail input.error("expected a variable's name")
+  }
+
+  start = input.offset()
+  name = input.eat_while(syntax.name_bytes)
+  if syntax.reserved_words.has(name) { fail input.error_at(start, "{name} is a reserved word") }
+  if on_this_line.has(name) or @variables.any(variable => variable.name == name) {
+    fail input.error_at(start, "{name} is already declared")
+  }
+
+  name
+}
+
+fn read_bound(edit input: Scanner) -> Int {
+  _ = input.skip_to_token()
+  start = input.offset()
+  _ = input.eat("-")
+  if input.eat_while(syntax.digits).is_empty() { fail input.error("expected a whole number") }
+  input.text_since(start).to_int() else fail input.error_at(start, "a range has to fit in 64 bits")
+}
