@@ -2,10 +2,18 @@
 // and doubled signs.
 import ./formula { Expr }
 import ./meaning { value }
+import ./whole { Whole }
 
 // An expression's value, if it has one with no denominator.
 pub spec fn whole_value(expr: Expr, values: [Int]) -> Int? {
   if value(expr, values) is some(ratio) and ratio.bottom == 1 { ratio.top } else { none }
+}
+
+pub fn evaluate_whole(expr: Expr, values: [Int]) -> Whole? {
+  claim whole_value(expr, values) == if result is some(n) { some(n.value()) } else { none }
+
+  fraction = try expr.evaluate(values)
+  if fraction.bottom.equals(1) { fraction.top } else { none }
 }
 
 pub fn constant(n: Int) -> Expr { :number(:small(n)) }

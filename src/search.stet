@@ -1,0 +1,187 @@
+// Runs a generator within a work limit.
+import ./candidates { Candidates }
+import ./generator { Generator, Step, is_set_before }
+import ./meaning
+
+// Counts steps: each value that a loop tries, each calculation and each test.
+pub type Work { pub readonly limit: Size, pub readonly used: Size = 0 }
+  claim @used <= @limit
+
+pub fn Work.new(limit: Size) -> Work { Work { limit } }
+
+// Returns false if no step is left.
+fn Work.spend(edit self) -> Bool {
+  if @used == @limit { return false }
+  @used += 1
+  true
+}
+
+// The steps before `at` have set the values as they are in the target, and the rest accept it.
+spec fn leads_to(generator: Generator, at: Int, values: [Int], target: [Int]) -> Bool {
+  variables = generator.template.variables
+  target.size == variables.size
+    and values.size == variables.size
+    and (every i in 0..variables.size {
+      if is_set_before(generator.steps, at, i) {
+        target[i] == values[i]
+      } else {
+        variables[i].low <= target[i] <= variables[i].high
+      }
+    })
+    and every i in 0..generator.steps.size {
+      if i >= at { generator.steps[i].accepts(target) }
+    }
+}
+
+spec fn keeps_earlier(generator: Generator, at: Int, before: [Int], after: [Int]) -> Bool {
+  before.size == after.size and every i in 0..before.size {
+    if is_set_before(generator.steps, at, i) { before[i] == after[i] }
+  }
+}
+
+// A target that's wanted is added at most once, and surely if the search finished. No other is.
+spec fn is_gain(before: Int, after: Int, is_wanted: Bool, is_finished: Bool) -> Bool {
+  if is_wanted {
+    after == before + 1 or (after == before and not is_finished)
+  } else {
+    after == before
+  }
+}
+
+// Runs the steps from `at` on. Returns false if the work ran out first.
+fn explore(
+  generator: Generator,
+  at: Size,
+  edit values: List<Int>,
+  edit found: List<List<Int>>,
+  edit work: Work,
+) -> Bool {
+  proved require at <= generator.steps.size and values.size == generator.template.variables.size
+  claim keeps_earlier(generator, at, old values, values)
+  claim work.limit == old work.limit and (result or work.used == work.limit)
+  claim every target: List<Int> {
+    is_gain(
+      (old found).count_of(target),
+      found.count_of(target),
+      leads_to(generator, at, old values, target),
+      result,
+    )
+  }
+
+  step = generator.steps.get(at) else {
+    found.push(values)
+    return true
+  }
+
+  if not work.spend() { return false }
+  variables = generator.template.variables
+  match step {
+    :test(requirement) => {
+      prove every target: List<Int> {
+        if keeps_earlier(generator, at, values, target) {
+          meaning.truth(requirement.condition, values)
+            == meaning.truth(requirement.condition, target)
+        }
+      } by {
+        meaning.truth_ignores_unread(requirement.condition, values, target)
+      }
+
+      if requirement.condition.decide(values) != true { return true }
+      explore(generator, at + 1, edit values, edit found, edit work)
+    }
+    :each(index) => try_each(
+      generator,
+      at,
+      index,
+      candidates.all_of(variables[index]),
+      edit values,
+      edit found,
+      edit work,
+    )
+    :calculate(index, solution, _) => {
+      range = candidates.calculate(solution, variables[index], index, values) else return true
+      try_each(generator, at, index, range, edit values, edit found, edit work)
+    }
+  }
+}
+
+spec fn leads_through(
+  generator: Generator,
+  at: Int,
+  index: Int,
+  low: Int,
+  high: Int,
+  values: [Int],
+  target: [Int],
+) -> Bool {
+  0 <= index < values.size == target.size
+    and low <= target[index] <= high
+    and leads_to(generator, at + 1, values.with_item_at(index, target[index]), target)
+}
+
+// Gives the variable that step `at` sets each of these values, and runs the later steps for each.
+fn try_each(
+  generator: Generator,
+  at: Size,
+  index: Size,
+  range: Candidates,
+  edit values: List<Int>,
+  edit found: List<List<Int>>,
+  edit work: Work,
+) -> Bool {
+  proved require at < generator.steps.size and generator.steps[at].sets(index)
+  proved require index < values.size == generator.template.variables.size
+  claim keeps_earlier(generator, at, old values, values)
+  claim work.limit == old work.limit and (result or work.used == work.limit)
+  claim every target: List<Int> {
+    is_gain(
+      (old found).count_of(target),
+      found.count_of(target),
+      leads_through(generator, at, index, range.low, range.high, old values, target),
+      result,
+    )
+  }
+
+  var value = range.low
+  loop {
+    invariant range.low <= value <= range.high and work.limit == old work.limit
+    invariant keeps_earlier(generator, at, old values, values)
+    invariant every target: List<Int> {
+      is_gain(
+        (old found).count_of(target),
+        found.count_of(target),
+        leads_through(generator, at, index, range.low, value - 1, old values, target),
+        true,
+      )
+    }
+
+    values[index] = value
+    if not explore(generator, at + 1, edit values, edit found, edit work) { return false }
+    if value == range.high { return true }
+    if not work.spend() { return false }
+    value += 1
+  }
+}
+
+pub data Run { found: List<List<Int>>, is_complete: Bool }
+
+pub fn run(generator: Generator, edit work: Work) -> Run {
+  // Every combination that's found is valid, and is found once.
+  claim every values in result.found {
+    generator.template.is_satisfied_by(values) and result.found.count_of(values) == 1
+  }
+
+  // A complete run finds every valid combination.
+  claim if result.is_complete {
+    every values: List<Int> {
+      if generator.template.is_satisfied_by(values) { result.found.has(values) }
+    }
+  }
+
+  // A run is only left incomplete if it has used all of its work.
+  claim work.limit == old work.limit and (result.is_complete or work.used == work.limit)
+
+  var values = List.filled(generator.template.variables.size, 0), found = List<List<Int>>()
+  is_complete = explore(generator, 0, edit values, edit found, edit work)
+  Run { found, is_complete }
+}
