@@ -1,0 +1,120 @@
+// Chooses the order of the variables, and which to calculate, by estimating the steps of a whole
+// run. The estimates are rough, and only the generator's speed depends on them.
+import ./facts
+import ./formula { Condition }
+import ./generator { Choice, Generator }
+import ./solve
+import ./template { Template }
+import ./variable { Variable }
+
+// How many partial plans to keep. Ten variables have at most 252 subsets of one size, so up to ten
+// the search misses nothing.
+const max_kept_plans = 256
+
+// With many variables, fewer plans are kept, so that about this many are tried in all.
+const plans_to_try = 250_000
+
+// How a condition can give a variable. A divisor that may be zero may need a loop after all.
+type Solvability = unsolvable | may_need_loop | direct
+
+// What the planner needs to know about a requirement that mentions some variable.
+data Mention { requirement: Size, others: List<Size>, pass_rate: F64, solvability: Solvability }
+
+// The first few variables of an order. `reach` estimates how many combinations of them pass their
+// tests, and `steps` what it takes to find those.
+data Plan { order: List<Choice>, is_known: List<Bool>, reach: F64, steps: F64 }
+
+fn value_count(variable: Variable) -> F64 { F64(i128(variable.high) - variable.low + 1) }
+
+// Takes an equation to hold for one value of its widest variable.
+fn pass_rate(condition: Condition, widest: F64) -> F64 {
+  match condition {
+    :compare(:equal, _, _) => 1.0 / widest
+    :compare(:unequal, _, _) => 0.9
+    else => 0.5
+  }
+}
+
+fn solvability(condition: Condition, variable: Size, variables: [Variable]) -> Solvability {
+  solution = solve.solve(condition, variable, variables) else return :unsolvable
+  if facts.is_never_zero(solution.divisor, variables) { :direct } else { :may_need_loop }
+}
+
+fn mentions_by_variable(template: Template) -> List<List<Mention>> {
+  variables = template.variables
+  var mentions = List.filled(variables.size, List<Mention>())
+  for index, requirement in template.requirements {
+    condition = requirement.condition
+    var mentioned = List<Size>(), widest = 1.0
+    for position, variable in variables {
+      if not condition.mentions(position) { continue }
+      mentioned.push(position)
+      widest = max(widest, value_count(variable))
+    }
+
+    for variable in mentioned {
+      mentions[variable].push(Mention {
+        requirement: index,
+        others: mentioned.filter(other => other != variable),
+        pass_rate: pass_rate(condition, widest),
+        solvability: solvability(condition, variable, variables),
+      })
+    }
+  }
+
+  mentions
+}
+
+// Sets one more variable: from an equation if one is ready, and otherwise by a loop.
+fn Plan.followed_by(self, variable: Size, count: F64, mentions: [Mention]) -> Plan {
+  ready = mentions.filter(mention => mention.others.all(other => @is_known[other]))
+  source = ready.first_where(mention => mention.solvability == :direct)
+    else ready.first_where(mention => mention.solvability == :may_need_loop)
+
+  var next = self
+  next.order.push(Choice { variable, equation: source?.requirement })
+  next.is_known[variable] = true
+  next.reach *= if source is some(equation) { count * equation.pass_rate } else { count }
+  next.steps += if source is none { next.reach } else { @reach }
+  for mention in ready {
+    if mention.requirement == source?.requirement { continue }
+    next.steps += next.reach
+    next.reach *= mention.pass_rate
+  }
+
+  // The author expects some combination to get through. Without this floor, a few equations would
+  // make any loop after them look free.
+  next.reach = max(next.reach, 1.0)
+  next
+}
+
+// Grows the plans a variable at a time, and keeps the cheapest way to reach each set of variables.
+fn choose_order(template: Template) -> List<Choice> {
+  count = template.variables.size
+  mentions = mentions_by_variable(template)
+  var plans: List<Plan> = [
+    Plan { order: [], is_known: List.filled(count, false), reach: 1.0, steps: 0.0 },
+  ]
+  for _ in 0..count {
+    var cheapest = Map<List<Bool>, Plan>()
+    for plan in plans {
+      for index, variable in template.variables {
+        if plan.is_known[index] { continue }
+        next = plan.followed_by(index, value_count(variable), mentions[index])
+        if cheapest.get(next.is_known) is some(rival) and rival.steps <= next.steps { continue }
+        cheapest[next.is_known] = next
+      }
+    }
+
+    plans = cheapest.values().sorted_by(plan => plan.steps + plan.reach)
+    plans.truncate((plans_to_try / count / count).clamp(1, max_kept_plans))
+  }
+
+  plans[0].order
+}
+
+pub fn compile(template: Template) -> Generator {
+  claim result.template == template
+
+  generator.build(template, choose_order(template))
+}

@@ -1,0 +1,46 @@
+import ./search
+
+// Lists the variables in the order that they're set, with = after each that's calculated.
+fn plan(text: Str) -> Text {
+  parsed = template.parse(text)
+  choose_order(parsed)
+    .map(
+      choice => parsed.variables[choice.variable].name
+        + if choice.equation is none { "" } else { "=" }
+    )
+    .join(" ")
+}
+
+test "the widest variable of an equation is calculated" {
+  expect plan("c in 1..1000\na, b in 1..9\nrequire c = a * b") == "a b c="
+  expect plan("c in 1..9\na in 1..1000\nb in 1..9\nrequire c = a - b") == "c b a="
+}
+
+test "a variable that can't be solved for is looped over" {
+  expect plan("x in 1..50\ny in 1..9\nrequire x^2 = y") == "x y="
+}
+
+test "variables that can be tested come before one that nothing restricts" {
+  expect plan("free in 1..9\na, b in 1..9\nrequire gcd(a, b) = 3") == "a b free"
+}
+
+test "an equation whose divisor can't be zero is preferred" {
+  text = "a in 0..2\nx in 0..1000000000\nrequire a * x = a\nrequire x = a"
+  expect choose_order(template.parse(text))[1] == Choice { variable: 1, equation: 1 }
+}
+
+test "a template with no variables has one combination" {
+  var work = search.Work.new(0)
+  expect search.run(compile(Template {}), edit work)
+    == search.Run { found: [[]], is_complete: true }
+}
+
+test "a chain of 40 equations needs one loop" {
+  var text = ""
+  for i in 0..40 { text.add("x{i} in 1..1000000000000000000\n") }
+  text.add("x40 in 1..5\n")
+  for i in 0..40 { text.add("require x{i} = 2 * x{i + 1}\n") }
+  var work = search.Work.new(5 * 41)
+  outcome = search.run(compile(template.parse(text)), edit work)
+  expect outcome.is_complete and outcome.found.size == 5
+}
