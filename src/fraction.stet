@@ -135,9 +135,5 @@ pub fn Fraction.raised_to(self, exponent: Whole) -> Fraction? {
 // Returns the numerator and the denominator, which is positive.
 pub fn Fraction.lowest_terms(self) -> (Whole, Whole) {
   common = @top.gcd(@bottom).times(:small(@bottom.sign()))
-  (some(top), some(bottom)) = (@top.divided_by(common), @bottom.divided_by(common)) else {
-    panic("a denominator is never zero")
-  }
-
-  (top.quotient, bottom.quotient)
+  (@top.without_factor(common), @bottom.without_factor(common))
 }

@@ -113,6 +113,15 @@ pub fn Whole.divided_by(self, divisor: Whole) -> Division? {
   Division { quotient: from_big(division.quotient), remainder: from_big(division.remainder) }
 }
 
+// Divides by a number that's known to be a factor.
+pub fn Whole.without_factor(self, factor: Whole) -> Whole {
+  if @divided_by(factor) is some(division) and division.remainder.equals(0) {
+    return division.quotient
+  }
+
+  panic("the divisor isn't a factor")
+}
+
 pub spec fn power(base: Int, exponent: Int) -> Int {
   claim base == 0 or result != 0
   claim base != 1 or result == 1
