@@ -1,12 +1,20 @@
-// Reads an author's template, in which each line declares variables or states a condition.
+// Reads an author's template, in which each line declares variables, states a condition, or adds to
+// the question or its answer.
 import scan { Scanner }
 import ./formula { Condition }
 import ./meaning
 import ./syntax
 import ./variable { Variable, are_in_range }
+import ./wording { Wording }
 
 pub data Requirement { condition: Condition, line: Int }
-pub data Template { variables: List<Variable> = [], requirements: List<Requirement> = [] }
+
+pub data Template {
+  variables: List<Variable> = [],
+  requirements: List<Requirement> = [],
+  question: Wording = Wording.new(),
+  answer: Wording = Wording.new(),
+}
 
 // Lines and columns count from 1.
 pub data Mistake { line: Int, column: Int, message: Text }
@@ -37,6 +45,12 @@ fn Template.read_line(edit self, content: Str, line: Int) {
   if input.skip_to_token() is none { return }
   if input.eat_keyword("require", syntax.name_bytes) {
     @add_requirement(syntax.read_condition(edit input, @variables), line)
+  } else if input.eat_keyword("question", syntax.name_bytes) {
+    input.expect_token(":")
+    @question.read_line(edit input, line, @variables)
+  } else if input.eat_keyword("answer", syntax.name_bytes) {
+    input.expect_token(":")
+    @answer.read_line(edit input, line, @variables)
   } else {
     @read_declaration(edit input)
   }
@@ -64,7 +78,9 @@ fn Template.read_declaration(edit self, edit input: Scanner) {
   }
 
   if not input.eat_keyword("in", syntax.name_bytes) {
-    fail input.error("expected `in` and a range, or a line that starts with `require`")
+    fail input.error(
+      "expected `in` and a range, or a line that starts with require, question or answer"
+    )
   }
 
   low = read_bound(edit input)

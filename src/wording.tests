@@ -1,0 +1,37 @@
+import ./template
+
+// With a = 6 and b = -4.
+fn filled(question: Str) -> Text {
+  template.parse("a, b in -9..9\nquestion: {question}").question.fill([6, -4])
+}
+
+fn mistake(question: Str) -> Text {
+  _ = filled(question) catch template.Mistake(e) { return "{e.column}: {e.message}" }
+  "none"
+}
+
+test "each blank is filled in its style" {
+  expect filled("[[a]]/[[b: bracketed]] = [[ a / b ]] = [[a / b: decimal]]")
+    == "6/(-4) = -3/2 = -1.5"
+  expect filled("$[[a / 4: decimal 2]]") == "$1.50"
+  expect filled("[[1, b, a: terms x, y, 1]] = 0") == "x - 4y + 6 = 0"
+}
+
+test "the text around the blanks is kept" {
+  expect filled(`#1: \frac{[[a]]}{[[b]]} × π in [[[b]], [[a]]]`)
+    == `#1: \frac{6}{-4} × π in [-4, 6]`
+  expect filled("Find:\nquestion:   (i) [[a]]") == "Find:\n  (i) 6"
+}
+
+test "a blank that can't be filled exactly says where it is" {
+  expect filled("x [[a / (b + 4)]]") fails Unfillable { line: 2, column: 13, problem: :no_value }
+  expect filled("[[b / a: decimal]]") fails Unfillable { problem: :needs_rounding, .. }
+}
+
+test "a malformed blank is a mistake" {
+  expect mistake("[[a") == "14: expected `]]`"
+  expect mistake("[[a, b]]") == "17: expected `: terms` after a list of values"
+  expect mistake("[[a: bold]]") == "16: expected bracketed, decimal or terms"
+  expect mistake("[[a, b: terms x]]").starts_with("26: expected a unit for each value")
+  expect mistake("[[a: decimal 256]]") == "27: a decimal can be padded to at most 255 places"
+}
