@@ -1,6 +1,7 @@
 // Reads the expressions and conditions on one line of a template.
 import scan { Scanner }
 import ./formula { Condition, Expr, Operator, Relation }
+import ./growth
 import ./variable { Variable }
 import ./whole { Whole }
 
@@ -135,8 +136,13 @@ fn read_factor(edit input: Scanner, variables: [Variable]) -> Phrase {
   }
 
   if not input.eat_token("^") { return atom }
+  caret = input.offset() - 1
   base = as_expr(atom, input)
   exponent = as_expr(read_factor(edit input, variables), input)
+  if growth.refusal(base, exponent, variables) is some(refusal) {
+    fail input.error_at(caret, refusal.message)
+  }
+
   :number(:binary(:power, base, exponent))
 }
 

@@ -11,7 +11,7 @@ fn mistake(text: Str) -> Text {
 test "operators bind as they do in algebra" {
   expect holds("a + b * c = 7") and holds("(a + b) * c = 9")
   expect holds("c - b - a = 0") and holds("12 / b / c = 2")
-  expect holds("-b^2 = -4") and holds("b^c^b = 512") and holds("b^-b = 1/4")
+  expect holds("-b^2 = -4") and holds("b^c^2 = 512") and holds("b^-b = 1/4")
   expect holds("-7 mod c = 2") and holds("a + 7 mod b * c = 4")
   expect holds("a = 1 or a = 2 and a = 3") and not holds("not a = 1 and b = 1")
 }

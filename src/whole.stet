@@ -190,3 +190,11 @@ pub fn Whole.modulo(self, divisor: Whole) -> Whole? {
   remainder = (try @divided_by(divisor)).remainder
   if remainder.sign() == -divisor.sign() { remainder.plus(divisor) } else { remainder }
 }
+
+// Estimates the base-10 logarithm of the number's magnitude, counting 0 as 1.
+pub fn Whole.log10(self) -> F64 {
+  match self {
+    :small(n) => max(F64(n).abs(), 1.0).log10()
+    :large(n) => F64(n.magnitude.bit_length()) * F64(2).log10()
+  }
+}
