@@ -1,4 +1,5 @@
 // The values that a step gives its variable. This is the only place where one is found by division.
+import random { Rng }
 import ./algebra { evaluate_whole }
 import ./meaning { expr_reads }
 import ./solve { Solution }
@@ -13,6 +14,18 @@ pub spec fn includes(candidates: Candidates?, x: Int) -> Bool {
 
 pub fn all_of(variable: Variable) -> Candidates {
   Candidates { low: variable.low, high: variable.high }
+}
+
+pub fn Candidates.choose(self, edit rng: Rng) -> Int {
+  claim @low <= result <= @high
+
+  if i128(@high) - @low < Int.max_value() { return rng.between(@low, @high) }
+
+  // The range holds about half of all Ints or more, so this takes few tries.
+  loop {
+    value = Int.wrap(rng.next())
+    if @low <= value <= @high { return value }
+  }
 }
 
 fn by_division(dividend: Whole, divisor: Whole, variable: Variable) -> Candidates? {

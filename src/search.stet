@@ -1,6 +1,7 @@
 // Runs a generator within a work limit.
+import random { Rng }
 import ./candidates { Candidates }
-import ./generator { Generator, Step, is_set_before }
+import ./generator { Generator, is_set_before }
 import ./meaning
 
 // Counts steps: each value that a loop tries, each calculation and each test.
@@ -33,9 +34,60 @@ spec fn leads_to(generator: Generator, at: Int, values: [Int], target: [Int]) ->
     }
 }
 
+// The same, where step `at` gives the variable at `index` a value from `low` to `high`.
+spec fn leads_through(
+  generator: Generator,
+  at: Int,
+  index: Int,
+  low: Int,
+  high: Int,
+  values: [Int],
+  target: [Int],
+) -> Bool {
+  0 <= index < values.size == target.size
+    and low <= target[index] <= high
+    and leads_to(generator, at + 1, values.with_item_at(index, target[index]), target)
+}
+
 spec fn keeps_earlier(generator: Generator, at: Int, before: [Int], after: [Int]) -> Bool {
   before.size == after.size and every i in 0..before.size {
     if is_set_before(generator.steps, at, i) { before[i] == after[i] }
+  }
+}
+
+type Move = reject | accept | assign(index: Size, Candidates)
+
+fn take_step(generator: Generator, at: Size, values: [Int]) -> Move {
+  proved require at < generator.steps.size and values.size == generator.template.variables.size
+  claim if result is :assign(index, _) { generator.steps[at].sets(index) and index < values.size }
+  claim every target: List<Int> {
+    leads_to(generator, at, values, target) == match result {
+      :reject => false
+      :accept => leads_to(generator, at + 1, values, target)
+      :assign(index, range) =>
+        leads_through(generator, at, index, range.low, range.high, values, target)
+    }
+  }
+
+  variables = generator.template.variables
+  match generator.steps[at] {
+    :each(index) => :assign(index, candidates.all_of(variables[index]))
+    :calculate(index, solution, _) => {
+      range = candidates.calculate(solution, variables[index], index, values) else return :reject
+      :assign(index, range)
+    }
+    :test(requirement) => {
+      condition = requirement.condition
+      prove every target: List<Int> {
+        if keeps_earlier(generator, at, values, target) {
+          meaning.truth(condition, values) == meaning.truth(condition, target)
+        }
+      } by {
+        meaning.truth_ignores_unread(condition, values, target)
+      }
+
+      if condition.decide(values) == true { :accept } else { :reject }
+    }
   }
 }
 
@@ -68,55 +120,18 @@ fn explore(
     )
   }
 
-  step = generator.steps.get(at) else {
+  if at == generator.steps.size {
     found.push(values)
     return true
   }
 
   if not work.spend() { return false }
-  variables = generator.template.variables
-  match step {
-    :test(requirement) => {
-      prove every target: List<Int> {
-        if keeps_earlier(generator, at, values, target) {
-          meaning.truth(requirement.condition, values)
-            == meaning.truth(requirement.condition, target)
-        }
-      } by {
-        meaning.truth_ignores_unread(requirement.condition, values, target)
-      }
-
-      if requirement.condition.decide(values) != true { return true }
-      explore(generator, at + 1, edit values, edit found, edit work)
-    }
-    :each(index) => try_each(
-      generator,
-      at,
-      index,
-      candidates.all_of(variables[index]),
-      edit values,
-      edit found,
-      edit work,
-    )
-    :calculate(index, solution, _) => {
-      range = candidates.calculate(solution, variables[index], index, values) else return true
+  match take_step(generator, at, values) {
+    :reject => true
+    :accept => explore(generator, at + 1, edit values, edit found, edit work)
+    :assign(index, range) =>
       try_each(generator, at, index, range, edit values, edit found, edit work)
-    }
   }
-}
-
-spec fn leads_through(
-  generator: Generator,
-  at: Int,
-  index: Int,
-  low: Int,
-  high: Int,
-  values: [Int],
-  target: [Int],
-) -> Bool {
-  0 <= index < values.size == target.size
-    and low <= target[index] <= high
-    and leads_to(generator, at + 1, values.with_item_at(index, target[index]), target)
 }
 
 // Gives the variable that step `at` sets each of these values, and runs the later steps for each.
@@ -184,4 +199,29 @@ pub fn run(generator: Generator, edit work: Work) -> Run {
   var values = List.filled(generator.template.variables.size, 0), found = List<List<Int>>()
   is_complete = explore(generator, 0, edit values, edit found, edit work)
   Run { found, is_complete }
+}
+
+// Goes through the generator once, and takes one value at random from each loop. Returns none if a
+// step rejects those values, or the work runs out.
+pub fn draw(generator: Generator, edit rng: Rng, edit work: Work) -> List<Int>? {
+  claim if result is some(values) { generator.template.is_satisfied_by(values) }
+  claim work.limit == old work.limit
+
+  var values = List.filled(generator.template.variables.size, 0)
+  for at in 0..generator.steps.size {
+    invariant values.size == generator.template.variables.size and work.limit == old work.limit
+    invariant every target: List<Int> {
+      if leads_to(generator, at, values, target) { generator.template.is_satisfied_by(target) }
+    }
+
+    if not work.spend() { return none }
+    match take_step(generator, at, values) {
+      :reject => return none
+      :accept => {}
+      :assign(index, range) => values[index] = range.choose(edit rng)
+    }
+  }
+
+  prove leads_to(generator, generator.steps.size, values, values)
+  values
 }

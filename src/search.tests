@@ -1,3 +1,4 @@
+import random
 import ./generator { Choice }
 import ./template
 
@@ -32,4 +33,22 @@ test "a loop can end at the largest Int" {
   text =
     "a in 9223372036854775806..9223372036854775807\nb in 2..2\nx in 0..9\nrequire x * a = a * b"
   expect run_with_limit(text, 100).0.found == [[Int.max_value() - 1, 2, 2], [Int.max_value(), 2, 2]]
+}
+
+fn draws(text: Str, count: Int) -> Set<List<Int>> {
+  built = generator.build(template.parse(text), [Choice { variable: 0 }, Choice { variable: 1 }])
+  var rng = random.new(1), work = Work.new(1000), drawn = Set<List<Int>>()
+  for _ in 0..count {
+    if draw(built, edit rng, edit work) is some(values) { drawn.add(values) }
+  }
+
+  drawn
+}
+
+test "random draws reach every valid combination" {
+  expect draws("a, b in 1..3\nrequire a < b", 100).keys().sorted() == [[1, 2], [1, 3], [2, 3]]
+}
+
+test "a draw can be from the widest range" {
+  expect draws("a, b in -9223372036854775808..9223372036854775807", 20).size == 20
 }
