@@ -4,18 +4,28 @@ import io
 import system
 import ./listing
 import ./planner
-import ./search { Work }
+import ./sampling
+import ./search { Run, Work }
 import ./template { Mistake }
 import ./worksheet
+
+const default_count = 10
+
+type Count = Size where it >= 1
 
 // Turns an exercise's template into a generator, and runs it to make questions and an answer key.
 data Options {
   file: cli.File,
+  count: Count?,             // how many versions to pick at random (default 10)
+  all: Bool,                 // make every version, in the generator's order
+  seed: Int = 1,             // another seed picks other versions
   limit: Size = 10_000_000,  // the most steps that the generator may take
   plan: Bool,                // print the generator, and don't run it
-}
+} where not (all and count is not none), "--count can't be used with --all"
 
-Options is cli.Cli { file as "TEMPLATE", limit as "--limit STEPS" }
+Options is cli.Cli {
+  file as "TEMPLATE", count as "-n --count", limit as "--limit STEPS"
+}
 
 table Exit    | code: u8 {
   success     | 0
@@ -27,6 +37,21 @@ table Exit    | code: u8 {
 
 fn report(exit: Exit, message: Str) -> u8 {
   io.report(exit.code, "exgen: {system.unquoted_line(message)}")
+}
+
+// `wanted` is none if every version is.
+fn ending(outcome: Run, wanted: Size?) -> (Exit, Str) {
+  if outcome.found.size == wanted { return (:success, "as many as were asked for") }
+  if not outcome.is_complete {
+    return (:out_of_work, "the work limit was reached, so there may be more (see --limit)")
+  }
+
+  if outcome.found.is_empty() { return (:too_few, "no combination satisfies the conditions") }
+  if wanted is none {
+    (:success, "there are no others")
+  } else {
+    (:too_few, "there are no others, so this is fewer than were asked for")
+  }
 }
 
 fn run(options: Options) -> u8 {
@@ -43,7 +68,13 @@ fn run(options: Options) -> u8 {
   if options.plan { return Exit.success.code }
 
   var work = Work.new(options.limit)
-  outcome = search.run(generator, edit work)
+  wanted: Size? = if options.all { none } else { options.count else default_count }
+  outcome = if wanted is some(count) {
+    sampling.sample(generator, count, options.seed, edit work)
+  } else {
+    search.run(generator, edit work)
+  }
+
   sheet = worksheet.fill(exercise, outcome.found)
   io.write_stdout(sheet.text())
   repeats = sheet.repeated_questions()
@@ -55,18 +86,8 @@ fn run(options: Options) -> u8 {
   }
 
   made = "{outcome.found.size.with_noun("version")} in {work.used.with_noun("step")}"
-  if not outcome.is_complete {
-    return report(
-      :out_of_work,
-      "{made}: the work limit was reached, so there may be more (see --limit)",
-    )
-  }
-
-  if outcome.found.is_empty() {
-    return report(:too_few, "{made}: no combination satisfies the conditions")
-  }
-
-  report(:success, "{made}: there are no others")
+  (exit, reason) = ending(outcome, wanted)
+  report(exit, "{made}: {reason}")
 }
 
 fn main() -> u8 {

@@ -47,7 +47,7 @@ test "the generator is followed by the questions and their answers" with scenari
 
     """
   with_template(products, () => {
-    expect run_command("in") == CommandResult {
+    expect run_command("in --all") == CommandResult {
       stdout: products_generator + sheet,
       stderr: "exgen: 2 versions in 4 steps: there are no others\n",
     }
@@ -58,7 +58,7 @@ test "the generator is followed by the questions and their answers" with scenari
 
 test "a run that's cut short prints what it found, and says so" with scenarios {
   with_template(products, () => {
-    expect run_command("in --limit 3") == CommandResult {
+    expect run_command("in --all --limit 3") == CommandResult {
       exit_code: 4,
       stdout: products_generator
         + "\nQuestions\n\n1. Solve\n   2x = 12\n\nAnswer key\n\n1. x = 6\n",
@@ -78,7 +78,7 @@ fn expect_ending(text: Str, arguments: Str, exit_code: u8, stderr: Str) {
 test "conditions that nothing satisfies" with scenarios {
   expect_ending(
     "{products}\nrequire x = 5",
-    "in",
+    "in --all",
     3,
     "exgen: 0 versions in 2 steps: no combination satisfies the conditions\n",
   )
@@ -114,7 +114,7 @@ test "an answer with no value" with scenarios {
 test "questions that read alike" with scenarios {
   expect_ending(
     "a in -1..1\nquestion: [[a^2]]\nanswer: [[a]]",
-    "in",
+    "in --all",
     0,
     "exgen: note: 1 version repeats an earlier question\nexgen: 3 versions in 3 steps: there are no others\n",
   )
@@ -122,4 +122,26 @@ test "questions that read alike" with scenarios {
 
 test "a missing file" with scenarios {
   expect_ending("", "x", 2, "exgen: \"x\": no such file or folder\n")
+}
+
+test "ten versions are picked, unless another count is asked for" with scenarios {
+  with_template("a in 1..1000000\nquestion: [[a]]\nanswer: [[a]]", () => {
+    picked = run_command("in")
+    expect picked.exit_code == 0
+    expect picked.stderr == "exgen: 10 versions in 10 steps: as many as were asked for\n"
+    expect run_command("in -n 10 --seed 1") == picked
+    expect run_command("in --seed 2").stdout != picked.stdout
+    expect run_command("in -n 3 --limit 2").exit_code == 4
+    expect run_command("in -n 0").exit_code == 2
+    expect run_command("in -n 3 --all").exit_code == 2
+  })
+}
+
+test "fewer versions than were asked for" with scenarios {
+  expect_ending(
+    products,
+    "in -n 3",
+    3,
+    "exgen: 2 versions in 8 steps: there are no others, so this is fewer than were asked for\n",
+  )
 }

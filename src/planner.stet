@@ -24,8 +24,6 @@ data Mention { requirement: Size, others: List<Size>, pass_rate: F64, solvabilit
 // tests, and `steps` what it takes to find those.
 data Plan { order: List<Choice>, is_known: List<Bool>, reach: F64, steps: F64 }
 
-fn value_count(variable: Variable) -> F64 { F64(i128(variable.high) - variable.low + 1) }
-
 // Takes an equation to hold for one value of its widest variable.
 fn pass_rate(condition: Condition, widest: F64) -> F64 {
   match condition {
@@ -49,7 +47,7 @@ fn mentions_by_variable(template: Template) -> List<List<Mention>> {
     for position, variable in variables {
       if not condition.mentions(position) { continue }
       mentioned.push(position)
-      widest = max(widest, value_count(variable))
+      widest = max(widest, variable.value_count())
     }
 
     for variable in mentioned {
@@ -100,7 +98,7 @@ fn choose_order(template: Template) -> List<Choice> {
     for plan in plans {
       for index, variable in template.variables {
         if plan.is_known[index] { continue }
-        next = plan.followed_by(index, value_count(variable), mentions[index])
+        next = plan.followed_by(index, variable.value_count(), mentions[index])
         if cheapest.get(next.is_known) is some(rival) and rival.steps <= next.steps { continue }
         cheapest[next.is_known] = next
       }

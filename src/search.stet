@@ -3,6 +3,7 @@ import random { Rng }
 import ./candidates { Candidates }
 import ./generator { Generator, is_set_before }
 import ./meaning
+import ./template { Template }
 
 // Counts steps: each value that a loop tries, each calculation and each test.
 pub type Work { pub readonly limit: Size, pub readonly used: Size = 0 }
@@ -180,18 +181,20 @@ fn try_each(
 
 pub data Run { found: List<List<Int>>, is_complete: Bool }
 
-pub fn run(generator: Generator, edit work: Work) -> Run {
-  // Every combination that's found is valid, and is found once.
-  claim every values in result.found {
-    generator.template.is_satisfied_by(values) and result.found.count_of(values) == 1
-  }
-
-  // A complete run finds every valid combination.
-  claim if result.is_complete {
-    every values: List<Int> {
-      if generator.template.is_satisfied_by(values) { result.found.has(values) }
+// Every combination is valid and is listed once, and if the run is complete, none is missing.
+pub spec fn Run.is_right_for(self, template: Template) -> Bool {
+  (every values in @found {
+    template.is_satisfied_by(values) and @found.count_of(values) == 1
+  })
+    and if @is_complete {
+      every values: List<Int> {
+        if template.is_satisfied_by(values) { @found.has(values) }
+      }
     }
-  }
+}
+
+pub fn run(generator: Generator, edit work: Work) -> Run {
+  claim result.is_right_for(generator.template)
 
   // A run is only left incomplete if it has used all of its work.
   claim work.limit == old work.limit and (result.is_complete or work.used == work.limit)

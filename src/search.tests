@@ -1,6 +1,4 @@
-import random
 import ./generator { Choice }
-import ./template
 
 // Loops over a and then b, and calculates x from the first condition.
 fn run_with_limit(text: Str, limit: Size) -> (Run, Int) {

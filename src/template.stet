@@ -21,6 +21,7 @@ pub data Mistake { line: Int, column: Int, message: Text }
 
 // What it means for a combination of values to be valid.
 pub spec fn Template.is_satisfied_by(self, values: [Int]) -> Bool {
+  opaque
   are_in_range(@variables, values)
     and every requirement in @requirements { meaning.holds(requirement.condition, values) }
 }

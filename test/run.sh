@@ -19,7 +19,7 @@ expect_text() {
 }
 
 printf 'a in 1..9\nrequire 3 * a = 12\nquestion: 3x = 12\nanswer: x = [[a]]\n' > in
-expect_exit 0 "$PROGRAM" in
+expect_exit 0 "$PROGRAM" in --all
 expect_text out '1. x = 4'
 
 expect_exit 2 "$PROGRAM" missing

@@ -1,0 +1,34 @@
+import ./planner
+import ./template
+
+fn sampled(text: Str, count: Size, seed: Int = 1, limit: Size = 100_000) -> Run {
+  var work = Work.new(limit)
+  sample(planner.compile(template.parse(text)), count, seed, edit work)
+}
+
+const huge = "a, b, c in 1..1000000\nrequire a < b"
+
+test "a sample varies the outer loop, even where a full run couldn't" {
+  expect Set.of(sampled(huge, 20).found.map(values => values[0])).size == 20
+}
+
+test "a seed repeats its sample, and another gives a different one" {
+  expect sampled(huge, 5, seed: 7) == sampled(huge, 5, seed: 7)
+  expect sampled(huge, 5, seed: 7) != sampled(huge, 5, seed: 8)
+}
+
+test "a full run finds what the draws miss" (seed: Int) {
+  rare = "a, b in 1..12\nrequire a^2 + b^2 = 169"
+  expect sampled(rare, 2, seed).found.sorted() == [[5, 12], [12, 5]]
+  short = sampled(rare, 3, seed)
+  expect short.is_complete and short.found.size == 2
+}
+
+test "running out of work isn't taken for running out of combinations" {
+  expect sampled("a in 1..1000\nrequire a^2 = 1000000", 1, limit: 20)
+    == Run { found: [], is_complete: false }
+}
+
+test "a template with no variables has one version" {
+  expect sampled("", 5) == Run { found: [[]], is_complete: true }
+}
