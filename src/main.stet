@@ -11,7 +11,7 @@ import ./worksheet
 
 const default_count = 10
 
-type Count = Size where it >= 1
+type Count = Int where it >= 1
 
 // Turns an exercise's template into a generator, and runs it to make questions and an answer key.
 data Options {
@@ -40,7 +40,7 @@ fn report(exit: Exit, message: Str) -> u8 {
 }
 
 // `wanted` is none if every version is.
-fn ending(outcome: Run, wanted: Size?) -> (Exit, Str) {
+fn ending(outcome: Run, wanted: Int?) -> (Exit, Str) {
   if outcome.found.size == wanted { return (:success, "as many as were asked for") }
   if not outcome.is_complete {
     return (:out_of_work, "the work limit was reached, so there may be more (see --limit)")
@@ -68,7 +68,7 @@ fn run(options: Options) -> u8 {
   if options.plan { return Exit.success.code }
 
   var work = Work.new(options.limit)
-  wanted: Size? = if options.all { none } else { options.count else default_count }
+  wanted: Int? = if options.all { none } else { options.count else default_count }
   outcome = if wanted is some(count) {
     sampling.sample(generator, count, options.seed, edit work)
   } else {

@@ -145,3 +145,25 @@ test "fewer versions than were asked for" with scenarios {
     "exgen: 2 versions in 8 steps: there are no others, so this is fewer than were asked for\n",
   )
 }
+
+const fraction_text: [u8] = embed "../examples/fraction.txt"
+const interest_text: [u8] = embed "../examples/interest.txt"
+const linear_text: [u8] = embed "../examples/linear.txt"
+const quadratic_text: [u8] = embed "../examples/quadratic.txt"
+
+// The counts were worked out separately, by trying every combination in Python.
+table Example | text: [u8]     | versions: Str {
+  fraction    | fraction_text  | "72"
+  interest    | interest_text  | "675"
+  linear      | linear_text    | "28,400"
+  quadratic   | quadratic_text | "311"
+}
+
+test "each example has all of its versions" with scenarios {
+  example = each(Example.all)
+  with_template(example.text.utf8_lossy(), () => {
+    ended = run_command("in --all")
+    expect ended.exit_code == 0
+    expect ended.stderr.starts_with("exgen: {example.versions} versions in ")
+  })
+}

@@ -44,6 +44,7 @@ pub fn expr_text(expr: Expr, variables: [Variable]) -> Text {
     :binary(operator, left, right) => {
       (on_left, on_right): (Binding, Binding) = match binding(expr) {
         :sum => (:sum, :product)
+        :product if operator == :mod => (:minus, :power)  // People read a * b mod c either way.
         :product | :minus => (:product, :power)
         :power => (:atom, :atom)
         :atom => (:sum, :sum)

@@ -5,7 +5,7 @@ test "brackets are kept only where they matter, or help" {
     "a - (b - c) = a - b - c",
     "(-a)^2 != -a^2",
     "(a^b)^c < a / (b * c)",
-    "-(a + b) * c >= a * (-b) mod 3",
+    "-(a + b) * c >= (a * (-b)) mod 3",
     "not whole(abs(a) / gcd(a + 1, b))",
     "a = 1 or a = 2 or (b = 1 and not (c = 1 or c = 2))",
   )

@@ -23,7 +23,8 @@ fn listed(chosen: Set<List<Int>>) -> List<List<Int>> {
 }
 
 // Returns `count` combinations, or fewer if there aren't that many or the work runs out.
-pub fn sample(generator: Generator, count: Size, seed: Int, edit work: Work) -> Run {
+pub fn sample(generator: Generator, count: Int, seed: Int, edit work: Work) -> Run {
+  require count >= 0
   claim result.is_right_for(generator.template)
   claim result.found.size <= count and work.limit == old work.limit
   claim result.found.size == count or result.is_complete or work.used == work.limit

@@ -1,0 +1,218 @@
+#!/usr/bin/env python3
+"""Compares the built program with brute force in Python's fractions, on random templates.
+
+It checks what the proofs don't reach: reading a template, the printed questions and answers, and
+the printed generator, which it runs as a program. An argument sets the number of templates.
+"""
+import ast
+import functools
+import itertools
+import math
+import os
+import random
+import re
+import subprocess
+import sys
+from fractions import Fraction
+
+NAMES = "abcd"
+
+
+class NoValue(Exception):
+    pass
+
+
+def whole(x):
+    if x.denominator != 1:
+        raise NoValue
+    return x.numerator
+
+
+OPERATORS = {
+    "+": lambda x, y: x + y,
+    "-": lambda x, y: x - y,
+    "*": lambda x, y: x * y,
+    "/": lambda x, y: x / y,
+    "^": lambda x, y: x ** whole(y),
+    "mod": lambda x, y: Fraction(whole(x) % whole(y)),
+}
+FUNCTIONS = {
+    "gcd": lambda x, y: Fraction(math.gcd(whole(x), whole(y))),
+    "lcm": lambda x, y: Fraction(math.lcm(whole(x), whole(y))),
+    "min": min,
+    "max": max,
+    "abs": abs,
+}
+RELATIONS = {
+    "=": lambda x, y: x == y,
+    "!=": lambda x, y: x != y,
+    "<": lambda x, y: x < y,
+    "<=": lambda x, y: x <= y,
+    ">": lambda x, y: x > y,
+    ">=": lambda x, y: x >= y,
+}
+
+
+# A tree is a name or a number, as text, or a tuple of an operation and its operands.
+def random_expr(rng, depth):
+    if depth == 0 or rng.random() < 0.2:
+        return rng.choice(list(NAMES) * 4 + ["0", "1", "2", "3", "0.5", "9" * 19])
+    operation = rng.choice(list("+-*") * 4 + list("///^") + ["mod", "negative", *FUNCTIONS])
+    first = random_expr(rng, depth - 1)
+    if operation in ("negative", "abs"):
+        return (operation, first)
+    if operation == "^":
+        return (operation, first, rng.choice(["0", "2", "3", *NAMES]))
+    return (operation, first, random_expr(rng, depth - 1))
+
+
+def random_condition(rng, depth):
+    kind = rng.choice(["="] * 9 + [*RELATIONS, "whole"] + ["not", "and", "or"] * depth)
+    if kind == "whole":
+        return (kind, random_expr(rng, 2))
+    if kind in RELATIONS:
+        return (kind, random_expr(rng, rng.randint(0, 3)), random_expr(rng, rng.randint(0, 2)))
+    return (kind, *(random_condition(rng, depth - 1) for _ in range(1 if kind == "not" else 2)))
+
+
+def written(tree):
+    if isinstance(tree, str):
+        return tree
+    operation, operands = tree[0], [written(operand) for operand in tree[1:]]
+    if operation in FUNCTIONS or operation == "whole":
+        return f"{operation}({', '.join(operands)})"
+    if len(operands) == 1:
+        return f"({'-' if operation == 'negative' else 'not '}{operands[0]})"
+    return f"({operands[0]} {operation} {operands[1]})"
+
+
+def value(tree, scope):
+    if isinstance(tree, str):
+        return Fraction(scope.get(tree, tree))
+    operands = [value(operand, scope) for operand in tree[1:]]
+    if tree[0] == "negative":
+        return -operands[0]
+    return (OPERATORS.get(tree[0]) or FUNCTIONS[tree[0]])(*operands)
+
+
+def truth(tree, scope):
+    """Returns 1 for true, 0 for false, and a half for neither."""
+    if tree[0] == "not":
+        return 1 - truth(tree[1], scope)
+    if tree[0] in ("and", "or"):
+        return (min if tree[0] == "and" else max)(truth(side, scope) for side in tree[1:])
+    try:
+        if tree[0] == "whole":
+            return int(value(tree[1], scope).denominator == 1)
+        return int(RELATIONS[tree[0]](value(tree[1], scope), value(tree[2], scope)))
+    except (NoValue, ZeroDivisionError):
+        return 0.5
+
+
+def main():
+    rng = random.Random(1)
+    solved = nonempty = 0
+    rounds = int(sys.argv[1]) if len(sys.argv) > 1 else 400
+    for _ in range(rounds):
+        lows = [rng.randint(-3, 2) for _ in NAMES]
+        ranges = [range(low, low + rng.randint(1, 5)) for low in lows]
+        conditions = [random_condition(rng, 2) for _ in range(rng.randint(1, 3))]
+        text = "".join(f"{name} in {r[0]}..{r[-1]}\n" for name, r in zip(NAMES, ranges))
+        text += "".join(f"require {written(condition)}\n" for condition in conditions)
+        text += "question: [[a]] [[b]] [[c]] [[d]]\nanswer: [[(a + 10 * b) / (c^2 + 1) - d]]\n"
+        with open("template", "w") as file:
+            file.write(text)
+
+        valid = [
+            values
+            for values in itertools.product(*ranges)
+            if all(truth(condition, dict(zip(NAMES, values))) == 1 for condition in conditions)
+        ]
+        code, generator, found = run("--all")
+        assert (code, sorted(found)) == (0 if valid else 3, valid), text
+        assert list(run_listing(generator, {})) == found, text
+        code, _, picked = run("--count", "5")
+        assert code == (0 if len(valid) >= 5 else 3), text
+        assert len(picked) == len(set(picked) & set(valid)) == min(5, len(valid)), text
+        solved += any("let " in line for line in generator)
+        nonempty += bool(valid)
+
+    # Otherwise the comparison would show little.
+    assert min(solved, nonempty) > rounds / 4, (solved, nonempty)
+
+
+def run(*options):
+    """Returns the exit code, the generator's lines and each question's values."""
+    done = subprocess.run([os.environ["PROGRAM"], "template", *options], capture_output=True)
+    assert done.returncode in (0, 3), done.stderr
+    sections = [section.splitlines() for section in done.stdout.decode().split("\n\n")]
+    questions, answers = sections[3::2] or ([], [])
+    found = [tuple(map(int, question.split()[1:])) for question in questions]
+    assert questions == [f"{n} {a} {b} {c} {d}" for n, (a, b, c, d) in numbered(found)]
+    assert answers == [
+        f"{n} {Fraction(a + 10 * b, c * c + 1) - d}" for n, (a, b, c, d) in numbered(found)
+    ]
+    return done.returncode, [line.split("#")[0].rstrip() for line in sections[1]], found
+
+
+def numbered(items):
+    return [(f"{number}.", item) for number, item in enumerate(items, 1)]
+
+
+@functools.cache
+def parsed(text):
+    """Reads a printed formula with Python's own parser, whose precedence is the same."""
+    for ours, pythons in (("^", "**"), (" mod ", " % "), (" = ", " == ")):
+        text = text.replace(ours, pythons)
+    return tree_of(ast.parse(text, mode="eval").body)
+
+
+AST_NAMES = dict(
+    Add="+", Sub="-", Mult="*", Div="/", Pow="^", Mod="mod", USub="negative", Not="not", And="and",
+    Or="or", Eq="=", NotEq="!=", Lt="<", LtE="<=", Gt=">", GtE=">=",
+)
+
+
+def tree_of(node):
+    name = lambda operator: AST_NAMES[type(operator).__name__]
+    if isinstance(node, ast.BinOp):
+        return (name(node.op), tree_of(node.left), tree_of(node.right))
+    if isinstance(node, ast.UnaryOp):
+        return (name(node.op), tree_of(node.operand))
+    if isinstance(node, ast.BoolOp):
+        return (name(node.op), *map(tree_of, node.values))
+    if isinstance(node, ast.Call):
+        return (node.func.id, *map(tree_of, node.args))
+    if isinstance(node, ast.Compare):
+        sides = [tree_of(side) for side in [node.left, *node.comparators]]
+        return ("and", *zip(map(name, node.ops), sides, sides[1:]))
+    return ast.unparse(node)
+
+
+def run_listing(lines, scope):
+    """Yields what the printed generator says that it does."""
+    line, rest = lines[0].strip(), lines[1:]
+    if line == "yield (a, b, c, d)":
+        yield tuple(scope[name] for name in NAMES)
+    elif loop := re.fullmatch(r"(?:for|let) (\w) (?:in|be each of) (-?\d+)\.\.(-?\d+):?", line):
+        for x in range(int(loop[2]), int(loop[3]) + 1):
+            yield from run_listing(rest, {**scope, loop[1]: x})
+    elif line.startswith("require "):
+        if truth(parsed(line[8:]), scope) == 1:
+            yield from run_listing(rest, scope)
+    elif line.startswith("if "):
+        assert rest[2].strip() == "else:"
+        branch = {1: rest[:2], 0: rest[3:6]}.get(truth(parsed(line[3:-1]), scope))
+        if branch:
+            yield from run_listing(branch + rest[6:], scope)
+    else:
+        name, formula = re.fullmatch(r"let (\w) = (.*)", line).groups()
+        try:
+            x = value(parsed(formula), scope)
+        except (NoValue, ZeroDivisionError):
+            return
+        assert x.denominator == 1, "a remainder wasn't checked for"
+        yield from run_listing(rest, {**scope, name: x.numerator})
+
+
+main()
