@@ -167,3 +167,25 @@ test "each example has all of its versions" with scenarios {
     expect ended.stderr.starts_with("exgen: {example.versions} versions in ")
   })
 }
+
+// A changed byte is most likely to get past the reader if it's one that templates use.
+const template_bytes = "0123456789abrs+-*/^()=<>!,.:#[] \né"
+
+test "a damaged template is refused or runs, and never panics" (edits: List<(u16, u8?)>) {
+  var text = copy quadratic_text
+  for (position, replacement) in edits.first_items(3) {
+    at = Int(position) % text.size
+    if replacement is some(choice) {
+      text[at] = template_bytes[Int(choice) % template_bytes.size]
+    } else {
+      _ = text.remove(at)
+    }
+  }
+
+  exercise = template.parse(text.utf8_lossy()) catch Mistake(_) { return }
+  generator = planner.compile(exercise)
+  expect listing.text(generator).contains("yield")
+  var work = Work.new(500)
+  picked = sampling.sample(generator, 3, 1, edit work)
+  _ = worksheet.fill(exercise, picked.found) catch Mistake(_) { return }
+}

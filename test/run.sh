@@ -27,3 +27,26 @@ expect_text err 'no such file or folder'
 
 expect_exit 0 "$PROGRAM" --help
 expect_text out usage
+
+wording='question: [[a]]\nanswer: [[a]]\n'
+
+# A search that can't succeed ends at the default limit.
+printf "a, b, c in 1..1000000\nrequire a^3 + b^3 = c^3\n$wording" > in
+expect_exit 4 "$PROGRAM" in
+expect_text err '0 versions in 10,000,000 steps'
+
+# A million different versions.
+printf "a in 1..1000000000\n$wording" > in
+expect_exit 0 "$PROGRAM" in --count 1000000
+if grep repeat err; then exit 1; fi
+expect_text err '1,000,000 versions'
+
+# Far more variables than the planner can try every order of.
+{
+  echo 'a, x0 in 1..9'
+  echo 'require x0 = a'
+  for i in $(seq 200); do printf 'x%d in 1..1000000\nrequire x%d = x%d + 1\n' $i $i $((i - 1)); done
+  printf "$wording"
+} > in
+expect_exit 0 "$PROGRAM" in --all
+expect_text err '9 versions in 1,818 steps'
