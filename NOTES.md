@@ -17,3 +17,22 @@
 4. A variable is calculated by division only after checks for a zero divisor and a remainder.
 5. A run never takes more steps than my work limit, and tells me if that cut it short.
 6. An answer in the key belongs to the question with the same number, and shows its exact value.
+
+## Other rules
+- `gcd`, `lcm` and `mod` of a fraction have no value, and nor do `a mod 0` and a negative power of
+  zero. A condition treats these as it does a division by zero.
+- `0^0` is 1, `gcd(0, 0)` is 0, `gcd` and `lcm` are never negative, and `a mod b` has the sign of b.
+- `-a^2` is `-(a^2)`, `a^b^c` is `a^(b^c)`, `mod` binds as `*` does, and `and` binds tighter than `or`.
+- `!=` can't be part of a chain, since `a != b != c` wouldn't keep a and c apart.
+- A name is ASCII letters, digits and underscores, and starts with a letter. Case matters.
+- A range can't be empty, and its ends fit in 64 bits. Other numbers can be of any size.
+- A power is refused if, going by the ranges alone, it may have more than 10,000 digits, or its
+  exponent may have more than 15 digits or be a fraction. An exponent with a `/` or a decimal in it
+  counts as one that may be a fraction.
+- Brackets, signs and `not` can nest about 200 deep, and a decimal can be padded to 255 places.
+- If a chosen combination leaves a blank with no value, or a decimal would need rounding, that's a
+  mistake in the template: it names the values, and no questions are printed.
+- Versions differ in their variables. If two questions read alike, both are kept, with a note.
+- `--count` spends up to half of the limit on random draws. If those find too few, it runs the
+  generator in order with the rest, and picks at random from what that finds.
+- With `--plan`, a template needs no question or answer.
