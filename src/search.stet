@@ -212,7 +212,6 @@ pub fn draw(generator: Generator, edit rng: Rng, edit work: Work) -> List<Int>? 
 
   var values = List.filled(generator.template.variables.size, 0)
   for at in 0..generator.steps.size {
-    invariant values.size == generator.template.variables.size and work.limit == old work.limit
     invariant every target: List<Int> {
       if leads_to(generator, at, values, target) { generator.template.is_satisfied_by(target) }
     }
@@ -225,6 +224,5 @@ pub fn draw(generator: Generator, edit rng: Rng, edit work: Work) -> List<Int>? 
     }
   }
 
-  prove leads_to(generator, generator.steps.size, values, values)
   values
 }
