@@ -1,6 +1,7 @@
 // Exact fractions. They aren't reduced as they're worked out, since a test doesn't need that, and a
 // denominator may be negative.
-import ./whole { Whole }
+import ./divisors
+import ./whole { Whole, gcd, magnitude }
 
 // The fraction that a claim speaks of. Its numbers have no limit.
 pub spec data Ratio { top: Int, bottom: Int }
@@ -41,6 +42,35 @@ pub spec fn Ratio.raised_to(self, exponent: Int) -> Ratio? {
 
   if @top == 0 { return none }
   Ratio { top: whole.power(@bottom, -exponent), bottom: whole.power(@top, -exponent) }
+}
+
+pub spec fn Ratio.equals(self, other: Ratio) -> Bool {
+  @bottom != 0 and other.bottom != 0 and @top * other.bottom == other.top * @bottom
+}
+
+pub spec fn Ratio.is_in_lowest_terms(self) -> Bool {
+  @bottom > 0 and gcd(magnitude(@top), @bottom) == 1
+}
+
+pub spec fn Ratio.reduced(self) -> Ratio {
+  opaque
+
+  claim if @bottom != 0 { result.equals(self) and result.is_in_lowest_terms() }
+
+  common = gcd(magnitude(@top), magnitude(@bottom))
+  signed = if @bottom < 0 { -common } else { common }
+  top = divisors.cofactor(signed, @top)
+  bottom = divisors.cofactor(signed, @bottom)
+  proof if @bottom != 0 {
+    divisors.gcd_divides_both(magnitude(@top), magnitude(@bottom))
+    divisors.sign_is_ignored(common, @top)
+    divisors.sign_is_ignored(common, @bottom)
+    prove @top == signed * top and @bottom == signed * bottom and bottom > 0
+    prove magnitude(@top) == common * magnitude(top) and magnitude(@bottom) == common * bottom
+    divisors.gcd_of_multiples(magnitude(top), bottom, common)
+  }
+
+  Ratio { top, bottom }
 }
 
 pub type Fraction { pub readonly top: Whole, pub readonly bottom: Whole }
@@ -134,6 +164,19 @@ pub fn Fraction.raised_to(self, exponent: Whole) -> Fraction? {
 
 // Returns the numerator and the denominator, which is positive.
 pub fn Fraction.lowest_terms(self) -> (Whole, Whole) {
+  spec reduced = Ratio { top: result.0.value(), bottom: result.1.value() }
+  claim reduced == @ratio().reduced()
+  claim reduced.equals(@ratio()) and reduced.is_in_lowest_terms()
+
   common = @top.gcd(@bottom).times(:small(@bottom.sign()))
-  (@top.without_factor(common), @bottom.without_factor(common))
+  (top, bottom) = (@top.without_factor(common), @bottom.without_factor(common))
+  proof {
+    divisors.divides_multiple(common.value(), top.value(), @top.value())
+    divisors.divides_multiple(common.value(), bottom.value(), @bottom.value())
+    size = gcd(magnitude(@top.value()), magnitude(@bottom.value()))
+    prove common.value() == if @bottom.value() < 0 { -size } else { size }
+    unfold @ratio().reduced()
+  }
+
+  (top, bottom)
 }

@@ -115,6 +115,8 @@ pub fn Whole.divided_by(self, divisor: Whole) -> Division? {
 
 // Divides by a number that's known to be a factor.
 pub fn Whole.without_factor(self, factor: Whole) -> Whole {
+  claim factor.value() != 0 and result.value() * factor.value() == @value()
+
   if @divided_by(factor) is some(division) and division.remainder.equals(0) {
     return division.quotient
   }
@@ -145,7 +147,8 @@ pub fn Whole.raised_to(self, exponent: Whole) -> Whole {
   from_big(@to_big().pow(count))
 }
 
-// Euclid's definition, for numbers that aren't negative.
+// Euclid's definition, for numbers that aren't negative. divisors.stet proves that it's the
+// greatest number that divides both.
 pub spec fn gcd(a: Int, b: Int) -> Int {
   decreases b
 

@@ -19,3 +19,21 @@ test "powers and common divisors outgrow an Int" {
   expect Whole.small(0).gcd(:small(-7)) == :small(7)
   expect Whole.small(0).gcd(:small(0)) == :small(0)
 }
+
+test "gcd and lcm are what a search of all the candidates finds" {
+  for a in -24..=24 {
+    for b in -24..=24 {
+      var greatest = 0, least = 0
+      for n in 1..=max(a.abs(), b.abs()) {
+        if a % n == 0 and b % n == 0 { greatest = n }
+      }
+
+      for n in reverse 1..=(a * b).abs() {
+        if n % a == 0 and n % b == 0 { least = n }
+      }
+
+      expect Whole.small(a).gcd(:small(b)) == :small(greatest)
+      expect Whole.small(a).lcm(:small(b)) == :small(least)
+    }
+  }
+}
