@@ -32,6 +32,9 @@
 - Brackets, signs and `not` can nest about 200 deep, and a decimal can be padded to 255 places.
 - If a chosen combination leaves a blank with no value, or a decimal would need rounding, that's a
   mistake in the template: it names the values, and no questions are printed.
+- In a sum of terms, a unit gets brackets if it has a `+` or a `-` that isn't in brackets, between
+  bars or just after `^`, as in `2(x + 1)`. One that starts with a digit or a point gets them after
+  a number, as in `2(10^x)`. Otherwise a unit is copied as it is.
 - Versions differ in their variables. If two questions read alike, both are kept, with a note.
 - `--count` spends up to half of the limit on random draws. If those find too few, it runs the
   generator in order with the rest, and picks at random from what that finds.

@@ -28,6 +28,30 @@ pub fn decimal(value: Fraction, places: Size? = none) -> Text? {
   if shown == 0 { sign + digits } else { "{sign}{digits[..point]}.{digits[point..]}" }
 }
 
+// Brackets a unit such as x + 1, of which a coefficient or a minus sign would only reach a part.
+pub fn as_one_factor(unit: Str) -> Text {
+  var depth = 0, is_between_bars = false, is_exponent = false
+  for c in unit.chars {
+    match c {
+      '(' | '[' | '{' => depth += 1
+      ')' | ']' | '}' => depth -= 1
+      '|' => is_between_bars = not is_between_bars
+      '+' | '-' | '−' | '±' if depth <= 0 and not is_between_bars and not is_exponent =>
+        return "({unit})"
+      else => {}
+    }
+
+    is_exponent = c == '^'
+  }
+
+  unit
+}
+
+// Without brackets, 2 times 10^x would read as 210^x.
+fn after_number(unit: Str) -> Text {
+  if unit.get(0) is some('0'..='9' | '.') { "({unit})" } else { unit }
+}
+
 // Writes a sum such as 2x^2 - x + 3, from each term's coefficient and unit. A constant's unit is 1.
 pub fn sum_of_terms(terms: [(Fraction, Text)]) -> Text {
   var text = ""
@@ -44,8 +68,7 @@ pub fn sum_of_terms(terms: [(Fraction, Text)]) -> Text {
     if unit == "1" {
       text.add("{size}")
     } else {
-      if "{size}" != "1" { text.add(bracketed(size)) }
-      text.add(unit)
+      text.add(if "{size}" == "1" { unit } else { bracketed(size) + after_number(unit) })
     }
   }
 

@@ -75,7 +75,7 @@ fn read_terms(edit input: Scanner, coefficients: [Expr]) -> Blank {
     fail input.error("expected a unit for each value, such as x, or 1 for a constant")
   }
 
-  :terms(List.filled_by(units.size, i => (coefficients[i], Text(units[i]))))
+  :terms(List.filled_by(units.size, i => (coefficients[i], styles.as_one_factor(units[i]))))
 }
 
 fn value_of(expr: Expr, values: [Int]) -> Fraction {

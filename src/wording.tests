@@ -17,6 +17,17 @@ test "each blank is filled in its style" {
   expect filled("[[1, b, a: terms x, y, 1]] = 0") == "x - 4y + 6 = 0"
 }
 
+test "a coefficient doesn't run into a unit that starts with a digit" {
+  expect filled("[[1, b, -1, a: terms 4^x, 2^x, 1/x, .5y]]") == "4^x - 4(2^x) - 1/x + 6(.5y)"
+}
+
+test "a coefficient multiplies all of a unit that's a sum or has a sign" {
+  expect filled("[[a, -1, b: terms x + 1, y − 2, -z]]") == "6(x + 1) - (y − 2) - 4(-z)"
+  expect filled("[[a, b: terms (x) - (y), |x| + |y|]]") == "6((x) - (y)) - 4(|x| + |y|)"
+  expect filled(`[[a, a, a, a: terms (x + 1)^2, x^-1, e^{n-1}, |x - 1|]]`)
+    == `6(x + 1)^2 + 6x^-1 + 6e^{n-1} + 6|x - 1|`
+}
+
 test "the text around the blanks is kept" {
   expect filled(`#1: \frac{[[a]]}{[[b]]} × π in [[[b]], [[a]]]`)
     == `#1: \frac{6}{-4} × π in [-4, 6]`
