@@ -1,6 +1,7 @@
 // Exact fractions. They aren't reduced as they're worked out, since a test doesn't need that, and a
 // denominator may be negative.
 import ./divisors
+import ./spelling
 import ./whole { Whole, gcd, magnitude }
 
 // The fraction that a claim speaks of. Its numbers have no limit.
@@ -86,6 +87,8 @@ pub spec fn is_exactly(answer: Fraction?, exact: Ratio?) -> Bool {
 // Writes the fraction in lowest terms, as in -3/4, or as a whole number if it is one.
 Fraction is Shown {
   fn text(self) -> Text {
+    claim result == spelling.plain(@ratio())
+
     (top, bottom) = @lowest_terms()
     if bottom.equals(1) { "{top}" } else { "{top}/{bottom}" }
   }

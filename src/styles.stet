@@ -1,8 +1,11 @@
 // The ways to write a value in a question or an answer. None of them rounds.
 import ./fraction { Fraction }
+import ./spelling
 
 // Brackets a negative number or a fraction, so that it can follow an operator.
 pub fn bracketed(value: Fraction) -> Text {
+  claim result == spelling.bracketed(value.ratio())
+
   if value.sign() < 0 or value.to_whole() is none { "({value})" } else { "{value}" }
 }
 

@@ -14,7 +14,11 @@ pub spec fn Whole.value(self) -> Int {
 }
 
 Whole is Shown {
-  fn text(self) -> Text { @to_big().decimal() }
+  fn text(self) -> Text {
+    claim result == signed_decimal(@value())
+
+    @to_big().decimal()
+  }
 }
 
 fn from_big(take n: big.Integer) -> Whole {
