@@ -1,6 +1,7 @@
 // What a person takes a written number to mean. It doesn't depend on how this program writes one,
 // so spelling.stet can prove that nothing is lost on the way. Nothing here runs.
 import ./fraction { Ratio, ratio_of }
+import ./whole
 
 pub spec fn are_digits(text: [u8]) -> Bool {
   text.size > 0 and every c in text { '0' <= c <= '9' }
@@ -18,7 +19,7 @@ pub spec fn unsigned(text: [u8]) -> Ratio? {
   }
 
   if text.cut('.') is (before, some(after)) and are_digits(before) and are_digits(after) {
-    return Ratio { top: try digits(before + after), bottom: pow10(after.size) }
+    return Ratio { top: try digits(before + after), bottom: whole.power(10, after.size) }
   }
 
   ratio_of(try digits(text))

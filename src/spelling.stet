@@ -1,8 +1,9 @@
 // The exact text for a value in each style, which the code is proved to write, and the lemmas that
 // say that a reader gets the same value back. Nothing here runs.
-import ./fraction { Ratio, ratio_of }
+import ./divisors { cofactor, divides, divides_multiple }
+import ./fraction { Ratio }
 import ./reading
-import ./whole { magnitude }
+import ./whole { gcd, magnitude, power }
 
 pub spec fn plain(value: Ratio) -> [u8] {
   opaque
@@ -13,6 +14,35 @@ pub spec fn plain(value: Ratio) -> [u8] {
 pub spec fn bracketed(value: Ratio) -> [u8] {
   opaque
   if value.sign() < 0 or value.to_whole() is none { "(" + plain(value) + ")" } else { plain(value) }
+}
+
+pub spec fn places_needed(bottom: Int) -> Int? {
+  decreases bottom
+  claim if result is some(places) { places >= 0 }
+
+  if bottom <= 1 { return 0 }
+  common = gcd(bottom, 10)
+  if common <= 1 { none } else { 1 + try places_needed(bottom / common) }
+}
+
+pub spec fn with_point(scaled: Int, places: Int) -> [u8] {
+  opaque
+
+  require places >= 0
+
+  digits = signed_decimal(scaled).pad_start(places + 1, '0')
+  point = digits.size - places
+  if places == 0 { digits } else { digits[..point] + "." + digits[point..] }
+}
+
+pub spec fn as_decimal(value: Ratio, places: Int?) -> [u8]? {
+  opaque
+  Ratio { top, bottom } = value.reduced()
+  needed = try places_needed(bottom)
+  shown = places else needed
+  if shown < needed { return none }
+  size = with_point(cofactor(bottom, magnitude(top) * power(10, shown)), shown)
+  if top < 0 { "-" + size } else { size }
 }
 
 // A plain blank reads as its exact value, in lowest terms.
@@ -42,6 +72,140 @@ pub proof fn bracketed_is_exact(value: Ratio) {
   plain_is_exact(value)
   text = "(" + plain(value) + ")"
   prove text[1..text.size - 1] == plain(value)
+}
+
+// A decimal reads as its exact value, and has as many places as were asked for.
+pub proof fn decimal_is_exact(value: Ratio, places: Int?) {
+  require value.bottom != 0
+  claim if as_decimal(value, places) is some(text) {
+    reading.number(text) is some(read)
+      and read.equals(value)
+      and if places is some(asked) { read.bottom == power(10, asked) }
+  }
+
+  Ratio { top, bottom } = value.reduced()
+  if places_needed(bottom) is some(needed) and (places else needed) >= needed {
+    shown = places else needed
+    scale = power(10, shown)
+    enough_places(bottom, shown)
+    divides_multiple(bottom, magnitude(top) * cofactor(bottom, scale), magnitude(top) * scale)
+    scaled = cofactor(bottom, magnitude(top) * scale)
+    power_is_positive(shown)
+    prove scaled >= 0
+    point_reads(scaled, shown)
+    signed_reads(with_point(scaled, shown))
+    read = Ratio { top: if top < 0 { -scaled } else { scaled }, bottom: scale }
+    prove as_decimal(value, places) is some(text) and reading.number(text) == read
+    equals_is_transitive(read, value.reduced(), value)
+  }
+}
+
+// A decimal is only refused if it would have to be rounded: not if the value is a whole number of
+// tenths, hundredths or the like, and those places are allowed.
+pub proof fn exact_decimal_is_written(value: Ratio, scaled: Int, places: Int) {
+  require places >= 0, value.equals(Ratio { top: scaled, bottom: power(10, places) })
+  claim as_decimal(value, places) is not none and as_decimal(value, none) is not none
+
+  Ratio { top, bottom } = value.reduced()
+  scale = power(10, places)
+  equals_is_transitive(value.reduced(), value, Ratio { top: scaled, bottom: scale })
+  divides_multiple(bottom, if top < 0 { -scaled } else { scaled }, magnitude(top) * scale)
+  divides_multiple(bottom, scale, bottom * scale)
+  divisors.divides_scaled_gcd(magnitude(top), bottom, scale, bottom)
+  enough_places(bottom, places)
+}
+
+proof fn equals_is_transitive(a: Ratio, b: Ratio, c: Ratio) {
+  require a.equals(b), b.equals(c)
+  claim a.equals(c)
+
+  prove a.top * c.bottom * b.bottom == c.top * a.bottom * b.bottom
+}
+
+proof fn power_is_positive(places: Int) { claim power(10, places) > 0 }
+
+proof fn enough_places(bottom: Int, places: Int) {
+  require bottom >= 1, places >= 0
+  decreases places
+  claim divides(bottom, power(10, places))
+    == (places_needed(bottom) is some(needed) and needed <= places)
+
+  if bottom == 1 {
+    divides_multiple(1, power(10, places), power(10, places))
+  } else {
+    if places == 0 {
+      prove not divides(bottom, 1) by { unfold divides(bottom, 1) }
+    } else {
+      one_place(bottom, power(10, places - 1))
+      enough_places(bottom / gcd(bottom, 10), places - 1)
+    }
+  }
+}
+
+proof fn one_place(bottom: Int, scale: Int) {
+  require bottom >= 1
+
+  spec common = gcd(bottom, 10)
+  claim common >= 1 and bottom / common >= 1
+  claim divides(bottom, 10 * scale) == divides(bottom / common, scale)
+
+  divisors.gcd_divides_both(bottom, 10)
+  rest = cofactor(common, bottom)
+  prove rest == bottom / common
+  if divides(rest, scale) {
+    divides_multiple(bottom, cofactor(common, 10) * cofactor(rest, scale), 10 * scale)
+  }
+
+  if divides(bottom, 10 * scale) {
+    divides_multiple(bottom, scale, bottom * scale)
+    divisors.divides_scaled_gcd(bottom, 10, scale, bottom)
+    times = cofactor(bottom, common * scale)
+    prove common * scale == common * (rest * times)
+    divides_multiple(rest, times, scale)
+  }
+}
+
+proof fn zeros_add_nothing(zeros: [u8], digits: [u8]) {
+  require every c in zeros { c == '0' }
+  decreases zeros.size + digits.size
+  claim value_of_digits(zeros + digits, 10) == value_of_digits(digits, 10)
+
+  if digits.size > 0 {
+    prove (zeros + digits)[..zeros.size + digits.size - 1] == zeros + digits[..digits.size - 1]
+    zeros_add_nothing(zeros, digits[..digits.size - 1])
+  } else {
+    if zeros.size > 0 { zeros_add_nothing(zeros[..zeros.size - 1], digits) }
+  }
+}
+
+proof fn each_digit_is_a_char(digits: [u8]) {
+  require every c in digits { '0' <= c <= '9' }
+  claim digits.char_count() == digits.size
+
+  if digits.size > 0 { each_digit_is_a_char(digits[..digits.size - 1]) }
+}
+
+proof fn point_reads(scaled: Int, places: Int) {
+  require scaled >= 0, places >= 0
+
+  spec text = with_point(scaled, places)
+  claim text.size > 0 and '0' <= text[0] <= '9'
+  claim reading.unsigned(text) == Ratio { top: scaled, bottom: power(10, places) }
+
+  zeros = repeated_byte('0', places + 1 - decimal(scaled).size)
+  digits = zeros + decimal(scaled)
+  decimal_back(scaled)
+  zeros_add_nothing(zeros, decimal(scaled))
+  each_digit_is_a_char(decimal(scaled))
+  prove digits == signed_decimal(scaled).pad_start(places + 1, '0') and reading.are_digits(digits)
+  if places > 0 {
+    before = digits[..digits.size - places]
+    after = digits[digits.size - places..]
+    prove text == before + "." + after and before + after == digits
+    prove reading.are_digits(before) and reading.are_digits(after)
+    prove text.cut('/').1 is none
+    prove text.cut('.') == (before, some(after))
+  }
 }
 
 proof fn fraction_reads(above: [u8], below: [u8]) {

@@ -1,6 +1,8 @@
 // The ways to write a value in a question or an answer. None of them rounds.
+import ./divisors
 import ./fraction { Fraction }
 import ./spelling
+import ./whole { Whole, magnitude }
 
 // Brackets a negative number or a fraction, so that it can follow an operator.
 pub fn bracketed(value: Fraction) -> Text {
@@ -9,26 +11,53 @@ pub fn bracketed(value: Fraction) -> Text {
   if value.sign() < 0 or value.to_whole() is none { "({value})" } else { "{value}" }
 }
 
-// Uses as few places as it can, unless they're given. Returns none if it would have to round.
-pub fn decimal(value: Fraction, places: Size? = none) -> Text? {
-  (top, bottom) = value.abs().lowest_terms()
+// Each place takes a 2, a 5 or both out of the denominator. Returns none if that doesn't reach 1.
+fn places_needed(bottom: Whole) -> Size? {
+  proved require bottom.value() >= 1
+  claim result == spelling.places_needed(bottom.value())
 
-  // Each place takes a 2, a 5 or both out of the denominator.
-  var scaled = top, rest = bottom, needed: Size = 0
+  var rest = bottom, needed: Size = 0
   while not rest.equals(1) {
+    invariant rest.value() >= 1
+    invariant spelling.places_needed(bottom.value())
+      == if spelling.places_needed(rest.value()) is some(more) { some(needed + more) } else { none }
+
     common = rest.gcd(:small(10))
     if common.equals(1) { return none }
-    scaled = scaled.times(:small(10)).without_factor(common)
+    proof divisors.gcd_divides_both(rest.value(), 10)
     rest = rest.without_factor(common)
     needed += 1
   }
 
+  needed
+}
+
+// Uses as few places as it can, unless they're given. Returns none if it would have to round.
+pub fn decimal(value: Fraction, places: Size? = none) -> Text? {
+  claim result == spelling.as_decimal(value.ratio(), places)
+
+  (top, bottom) = value.lowest_terms()
+  needed = try places_needed(bottom)
   shown = places else needed
   if shown < needed { return none }
-  digits = ("{scaled}" + "0".repeat(shown - needed)).pad_start(shown + 1, '0')
-  point = digits.size - shown
-  sign = if value.sign() < 0 { "-" } else { "" }
-  if shown == 0 { sign + digits } else { "{sign}{digits[..point]}.{digits[point..]}" }
+  scaled = top.abs().times(Whole.small(10).raised_to(:small(shown))).without_factor(bottom)
+  proof divisors.divides_multiple(
+    bottom.value(),
+    scaled.value(),
+    magnitude(top.value()) * whole.power(10, shown),
+  )
+  size = with_point(scaled, shown)
+  if top.sign() < 0 { "-" + size } else { size }
+}
+
+// Writes a count of tenths, hundredths or the like.
+fn with_point(scaled: Whole, places: Size) -> Text {
+  proved require scaled.value() >= 0
+  claim result == spelling.with_point(scaled.value(), places)
+
+  digits = "{scaled}".pad_start(places + 1, '0')
+  point = digits.size - places
+  if places == 0 { digits } else { "{digits[..point]}.{digits[point..]}" }
 }
 
 // Brackets a unit such as x + 1, of which a coefficient or a minus sign would only reach a part.
