@@ -2,7 +2,7 @@
 // say that a reader gets the same value back. Nothing here runs.
 import ./divisors { cofactor, divides, divides_multiple }
 import ./fraction { Ratio }
-import ./reading
+import ./reading { Term }
 import ./whole { gcd, magnitude, power }
 
 pub spec fn plain(value: Ratio) -> [u8] {
@@ -43,6 +43,32 @@ pub spec fn as_decimal(value: Ratio, places: Int?) -> [u8]? {
   if shown < needed { return none }
   size = with_point(cofactor(bottom, magnitude(top) * power(10, shown)), shown)
   if top < 0 { "-" + size } else { size }
+}
+
+pub spec fn unsigned_term(size: Ratio, unit: [u8]) -> [u8] {
+  opaque
+  if unit == "1" { return plain(size) }
+  if size.top == size.bottom { return unit }
+  starts_like_number = unit.size > 0 and ('0' <= unit[0] <= '9' or unit[0] == '.')
+  bracketed(size) + if starts_like_number { "(" + unit + ")" } else { unit }
+}
+
+pub spec fn signed_term(term: Term, is_first: Bool) -> [u8] {
+  if term.coefficient.sign() < 0 {
+    (if is_first { "-" } else { " - " }) + unsigned_term(term.coefficient.negated(), term.unit)
+  } else {
+    (if is_first { "" } else { " + " }) + unsigned_term(term.coefficient, term.unit)
+  }
+}
+
+pub spec fn nonzero_terms(terms: [Term]) -> [u8] {
+  last = terms.last() else return []
+  earlier = nonzero_terms(terms[..terms.size - 1])
+  if last.coefficient.top == 0 { earlier } else { earlier + signed_term(last, earlier.size == 0) }
+}
+
+pub spec fn sum(terms: [Term]) -> [u8] {
+  if nonzero_terms(terms).size == 0 { "0" } else { nonzero_terms(terms) }
 }
 
 // A plain blank reads as its exact value, in lowest terms.
@@ -113,6 +139,90 @@ pub proof fn exact_decimal_is_written(value: Ratio, scaled: Int, places: Int) {
   divides_multiple(bottom, scale, bottom * scale)
   divisors.divides_scaled_gcd(magnitude(top), bottom, scale, bottom)
   enough_places(bottom, places)
+}
+
+// A sum shows each term that isn't zero, with its own unit and its exact coefficient.
+pub proof fn sum_is_exact(terms: [Term]) {
+  require every term in terms { term.coefficient.bottom != 0 and term.unit.size > 0 }
+  claim reading.is_sum_of(sum(terms), terms)
+
+  terms_read(terms)
+}
+
+proof fn terms_read(terms: [Term]) {
+  require every term in terms { term.coefficient.bottom != 0 and term.unit.size > 0 }
+  decreases terms.size
+
+  spec text = nonzero_terms(terms)
+  claim reading.lists_terms(text, terms)
+  claim (text.size == 0) == every term in terms { term.coefficient.top == 0 }
+
+  if terms.last() is some(last) {
+    earlier = terms[..terms.size - 1]
+    terms_read(earlier)
+    if last.coefficient.top != 0 {
+      at = nonzero_terms(earlier).size
+      signed_term_reads(last, at == 0)
+      prove text[..at] == nonzero_terms(earlier) and text[at..] == signed_term(last, at == 0)
+      prove reading.lists_terms(text[..at], earlier) and reading.is_term(text[at..], last, at == 0)
+    }
+  }
+}
+
+proof fn signed_term_reads(term: Term, is_first: Bool) {
+  require term.coefficient.bottom != 0, term.coefficient.top != 0, term.unit.size > 0
+
+  spec text = signed_term(term, is_first)
+  claim text.size > 0 and reading.is_term(text, term, is_first)
+
+  size = if term.coefficient.sign() < 0 { term.coefficient.negated() } else { term.coefficient }
+  unsigned_term_reads(size, term.unit)
+  body = unsigned_term(size, term.unit)
+  prove text[text.size - body.size..] == body
+}
+
+proof fn unsigned_term_reads(size: Ratio, unit: [u8]) {
+  require size.bottom != 0, size.sign() > 0, unit.size > 0
+
+  spec text = unsigned_term(size, unit)
+  claim text.size > 0 and reading.coefficient(text, unit) is some(read) and read.equals(size)
+
+  plain_is_exact(size)
+  bracketed_is_exact(size)
+  unfold plain(size)
+  if unit != "1" and size.top != size.bottom {
+    number = bracketed(size)
+    rest = text[number.size..]
+    prove text == number + rest and (rest == unit or rest == "(" + unit + ")")
+    prove not ('0' <= rest[0] <= '9' or rest[0] == '.')
+    bracketed_ends(size, rest)
+    prove text[..number.size] == number
+  }
+}
+
+proof fn bracketed_ends(size: Ratio, rest: [u8]) {
+  require size.bottom != 0, size.sign() > 0, rest.size > 0
+  require not ('0' <= rest[0] <= '9' or rest[0] == '.')
+
+  spec number = bracketed(size)
+  claim number.size > 0 and reading.number_end(number + rest) == number.size
+
+  Ratio { top, bottom } = size.reduced()
+  prove top > 0
+  prove reading.are_digits(decimal(top)) and reading.are_digits(decimal(bottom))
+  if size.to_whole() is some(n) {
+    prove top * size.bottom == n * bottom * size.bottom
+    divides_multiple(bottom, n, top)
+    divides_multiple(bottom, 1, bottom)
+    divisors.gcd_is_greatest(top, bottom, bottom)
+    prove number == decimal(top)
+    prove (number + rest)[number.size] == rest[0]
+  } else {
+    prove every c in plain(size) { c != ')' }
+    prove number == "(" + plain(size) + ")"
+    prove (number + rest)[number.size - 1] == ')'
+    prove (number + rest).find(')') == number.size - 1
+  }
 }
 
 proof fn equals_is_transitive(a: Ratio, b: Ratio, c: Ratio) {

@@ -1,6 +1,7 @@
 // The ways to write a value in a question or an answer. None of them rounds.
 import ./divisors
 import ./fraction { Fraction }
+import ./reading { Term }
 import ./spelling
 import ./whole { Whole, magnitude }
 
@@ -84,10 +85,26 @@ fn after_number(unit: Str) -> Text {
   if unit.get(0) is some('0'..='9' | '.') { "({unit})" } else { unit }
 }
 
+fn unsigned_term(size: Fraction, unit: Str) -> Text {
+  claim result == spelling.unsigned_term(size.ratio(), unit.bytes)
+
+  if unit == "1" { return "{size}" }
+  if size.top.minus(size.bottom).equals(0) { unit } else { bracketed(size) + after_number(unit) }
+}
+
+pub spec fn exact_terms(terms: [(Fraction, Text)]) -> [Term] {
+  terms.map(term => Term { coefficient: term.0.ratio(), unit: term.1.bytes })
+}
+
 // Writes a sum such as 2x^2 - x + 3, from each term's coefficient and unit. A constant's unit is 1.
 pub fn sum_of_terms(terms: [(Fraction, Text)]) -> Text {
+  claim result == spelling.sum(exact_terms(terms))
+
   var text = ""
-  for (coefficient, unit) in terms {
+  for at, (coefficient, unit) in terms {
+    invariant text == spelling.nonzero_terms(exact_terms(terms)[..at])
+
+    prove exact_terms(terms)[..at + 1][..at] == exact_terms(terms)[..at]
     if coefficient.sign() == 0 { continue }
     is_negative = coefficient.sign() < 0
     if not text.is_empty() {
@@ -96,12 +113,7 @@ pub fn sum_of_terms(terms: [(Fraction, Text)]) -> Text {
       text.add("-")
     }
 
-    size = coefficient.abs()
-    if unit == "1" {
-      text.add("{size}")
-    } else {
-      text.add(if "{size}" == "1" { unit } else { bracketed(size) + after_number(unit) })
-    }
+    text.add(unsigned_term(coefficient.abs(), unit))
   }
 
   if text.is_empty() { "0" } else { text }
