@@ -1,16 +1,21 @@
 // The text of a question or an answer, with a blank such as [[a + b]] for each value.
 import scan { Scanner }
 import ./formula { Expr }
-import ./fraction { Fraction }
+import ./fraction { Fraction, ratio_of }
+import ./meaning
+import ./reading { Term }
+import ./spelling
 import ./styles
 import ./syntax
 import ./variable { Variable }
+
+type Unit = Text where it.size > 0
 
 type Blank =
   | plain(Expr)
   | bracketed(Expr)
   | decimal(Expr, places: Size?)
-  | terms(List<(Expr, Text)>)
+  | terms(List<(Expr, Unit)>)
 
 type Piece = text(Text) | blank(Blank, line: Int, column: Int)
 
@@ -75,27 +80,96 @@ fn read_terms(edit input: Scanner, coefficients: [Expr]) -> Blank {
     fail input.error("expected a unit for each value, such as x, or 1 for a constant")
   }
 
-  :terms(List.filled_by(units.size, i => (coefficients[i], styles.as_one_factor(units[i]))))
+  :terms(List.filled_by(units.size, i => (coefficients[i], Unit(styles.as_one_factor(units[i])))))
 }
+
+spec fn exact_terms(terms: [(Expr, Unit)], values: [Int]) -> [Term]? {
+  if any term in terms { meaning.value(term.0, values) is none } { return none }
+  terms.map(term => Term {
+    coefficient: meaning.value(term.0, values) else ratio_of(0),
+    unit: term.1.bytes,
+  })
+}
+
+// Whether a reader would take this text for the blank's exact value.
+spec fn Blank.is_shown_by(self, text: [u8], values: [Int]) -> Bool {
+  match self {
+    :plain(expr) | :bracketed(expr) | :decimal(expr, _) => meaning.value(expr, values)
+        is some(exact)
+      and reading.number(text) is some(read)
+      and read.equals(exact)
+    :terms(terms) => exact_terms(terms, values) is some(exact) and reading.is_sum_of(text, exact)
+  }
+}
+
+spec fn Blank.text_for(self, values: [Int]) -> [u8]? {
+  opaque
+  match self {
+    :plain(expr) => spelling.plain(try meaning.value(expr, values))
+    :bracketed(expr) => spelling.bracketed(try meaning.value(expr, values))
+    :decimal(expr, places) => spelling.as_decimal(try meaning.value(expr, values), places)
+    :terms(terms) => spelling.sum(try exact_terms(terms, values))
+  }
+}
+
+// A blank of any style shows the exact value that its expressions have for this combination.
+pub proof fn blank_is_exact(blank: Blank, values: [Int]) {
+  claim if blank.text_for(values) is some(text) { blank.is_shown_by(text, values) }
+
+  match blank {
+    :plain(expr) | :bracketed(expr) => if meaning.value(expr, values) is some(exact) {
+      spelling.plain_is_exact(exact)
+      spelling.bracketed_is_exact(exact)
+    }
+    :decimal(expr, places) => if meaning.value(expr, values) is some(exact) {
+      spelling.decimal_is_exact(exact, places)
+    }
+    :terms(terms) => if exact_terms(terms, values) is some(exact) { spelling.sum_is_exact(exact) }
+  }
+}
+
+spec fn joined(pieces: [Piece], values: [Int]) -> [u8]? {
+  last = pieces.last() else return some([])
+  earlier = try joined(pieces[..pieces.size - 1], values)
+  match last {
+    :text(text) => earlier + text.bytes
+    :blank(blank, _, _) => earlier + try blank.text_for(values)
+  }
+}
+
+// The author's text with each blank filled in, or none if one of them can't be.
+pub spec fn Wording.text_for(self, values: [Int]) -> [u8]? { joined(@pieces, values) }
 
 fn value_of(expr: Expr, values: [Int]) -> Fraction {
   expr.evaluate(values) else fail Problem.no_value
 }
 
 fn Blank.fill(self, values: [Int]) -> Text {
+  claim if succeeds { @text_for(values) == result.bytes } else { @text_for(values) is none }
+
   match self {
     :plain(expr) => "{value_of(expr, values)}"
     :bracketed(expr) => styles.bracketed(value_of(expr, values))
     :decimal(expr, places) =>
       styles.decimal(value_of(expr, values), places) else fail Problem.needs_rounding
-    :terms(terms) =>
-      styles.sum_of_terms(terms.map(((expr, unit)) => (value_of(expr, values), unit)))
+    :terms(terms) => {
+      worked_out: List<(Fraction, Text)> =
+        terms.map(((expr, unit)) => (value_of(expr, values), Text(unit)))
+      prove exact_terms(terms, values) == styles.exact_terms(worked_out)
+      styles.sum_of_terms(worked_out)
+    }
   }
 }
 
 pub fn Wording.fill(self, values: [Int]) -> Text {
+  claim if succeeds { @text_for(values) == result.bytes } else { @text_for(values) is none }
+
   var filled = ""
-  for piece in @pieces {
+  for at, piece in @pieces {
+    invariant joined(@pieces[..at], values) == filled.bytes
+
+    prove @pieces[..at + 1][..at] == @pieces[..at]
+    proof one_gap_spoils_all(@pieces, at + 1, values)
     match piece {
       :text(text) => filled.add(text)
       :blank(blank, line, column) =>
@@ -104,4 +178,11 @@ pub fn Wording.fill(self, values: [Int]) -> Text {
   }
 
   filled
+}
+
+proof fn one_gap_spoils_all(pieces: [Piece], count: Int, values: [Int]) {
+  require 0 <= count <= pieces.size
+  claim if joined(pieces[..count], values) is none { joined(pieces, values) is none }
+
+  if count < pieces.size { one_gap_spoils_all(pieces[..pieces.size - 1], count, values) }
 }
