@@ -2,11 +2,13 @@
 import cli
 import io
 import system
+import ./ending { Attempt, Exit }
+import ./generator { Generator }
 import ./listing
 import ./planner
 import ./sampling
-import ./search { Run, Work }
-import ./template { Mistake }
+import ./search { Work }
+import ./template { Mistake, Template }
 import ./worksheet
 
 const default_count = 10
@@ -27,34 +29,54 @@ Options is cli.Cli {
   file as "TEMPLATE", count as "-n --count", limit as "--limit STEPS"
 }
 
-table Exit    | code: u8 {
-  success     | 0
-  mistake     | 1
-  cannot_run  | 2
-  too_few     | 3
-  out_of_work | 4
-}
-
 fn report(exit: Exit, message: Str) -> u8 {
+  claim result == exit.code and io.report(code: exit.code) called
+
   io.report(exit.code, "exgen: {system.unquoted_line(message)}")
 }
 
-// `wanted` is none if every version is.
-fn ending(outcome: Run, wanted: Int?) -> (Exit, Str) {
-  if outcome.found.size == wanted { return (:success, "as many as were asked for") }
-  if not outcome.is_complete {
-    return (:out_of_work, "the work limit was reached, so there may be more (see --limit)")
+fn find(generator: Generator, options: Options) -> Attempt {
+  claim result.is_right_for(generator.template)
+  claim result.wanted == if options.all { none } else { some(options.count else default_count) }
+  claim result.work.used <= result.work.limit == options.limit
+
+  var work = Work.new(options.limit)
+  wanted: Int? = if options.all { none } else { options.count else default_count }
+  outcome = if wanted is some(count) {
+    sampling.sample(generator, count, options.seed, edit work)
+  } else {
+    search.run(generator, edit work)
   }
 
-  if outcome.found.is_empty() { return (:too_few, "no combination satisfies the conditions") }
-  if wanted is none {
-    (:success, "there are no others")
-  } else {
-    (:too_few, "there are no others, so this is fewer than were asked for")
+  Attempt { wanted, outcome, work }
+}
+
+// After the generator, standard output has just the questions and answers for what was found.
+spec fn has_printed(exercise: Template, attempt: Attempt) -> Bool {
+  any listing.text(_) returned plan {
+    worksheet.page(exercise, attempt.outcome.found) is some(page)
+      and io.printed() == "Generator\n\n" + plan.bytes + page
   }
 }
 
+// The last message and the exit code are true of what was found.
+spec fn has_told(exercise: Template, attempt: Attempt, code: u8) -> Bool {
+  last report(_, message) returned _ and attempt.is_told_truly(exercise, code, message.bytes)
+}
+
 fn run(options: Options) -> u8 {
+  // Unless the template has a mistake, what's printed is a right run of the template that was read.
+  claim if succeeds and not options.plan and result != 1 {
+    any template.parse(_) returned exercise {
+      any find(_, asked) returned attempt {
+        identical(asked, options)
+          and attempt.is_right_for(exercise)
+          and has_printed(exercise, attempt)
+          and has_told(exercise, attempt, result)
+      }
+    }
+  }
+
   exercise = template.parse(io.read_text(options.file.path()))
   if not options.plan and (exercise.question.is_empty() or exercise.answer.is_empty()) {
     return report(
@@ -67,15 +89,8 @@ fn run(options: Options) -> u8 {
   io.write_stdout("Generator\n\n{listing.text(generator)}")
   if options.plan { return Exit.success.code }
 
-  var work = Work.new(options.limit)
-  wanted: Int? = if options.all { none } else { options.count else default_count }
-  outcome = if wanted is some(count) {
-    sampling.sample(generator, count, options.seed, edit work)
-  } else {
-    search.run(generator, edit work)
-  }
-
-  sheet = worksheet.fill(exercise, outcome.found)
+  attempt = find(generator, options)
+  sheet = worksheet.fill(exercise, attempt.outcome.found)
   io.write_stdout(sheet.text())
   repeats = sheet.repeated_questions()
   if repeats > 0 {
@@ -85,12 +100,15 @@ fn run(options: Options) -> u8 {
     )
   }
 
-  made = "{outcome.found.size.with_noun("version")} in {work.used.with_noun("step")}"
-  (exit, reason) = ending(outcome, wanted)
-  report(exit, "{made}: {reason}")
+  (exit, message) = attempt.summary()
+  report(exit, message)
 }
 
 fn main() -> u8 {
+  // A failure is never passed off as the end of a run.
+  claim every run(_) returned code { result == code }
+  claim if run failed _ { result == 1 or result == 2 }
+
   options = cli.read<Options>("exgen") catch e { return cli.report(e) }
   run(options) catch failure {
     match failure {

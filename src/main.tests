@@ -67,6 +67,24 @@ test "a run that's cut short prints what it found, and says so" with scenarios {
   })
 }
 
+test "a run that needs just the steps that it's allowed is complete" with scenarios {
+  expect_ending(
+    products,
+    "in --all --limit 4",
+    0,
+    "exgen: 2 versions in 4 steps: there are no others\n",
+  )
+}
+
+test "a run that's cut short with nothing doesn't say that nothing exists" with scenarios {
+  expect_ending(
+    products,
+    each("in --all --limit 0", "in --limit 0"),
+    4,
+    "exgen: 0 versions in 0 steps: the work limit was reached, so there may be more (see --limit)\n",
+  )
+}
+
 fn expect_ending(text: Str, arguments: Str, exit_code: u8, stderr: Str) {
   with_template(text, () => {
     ended = run_command(arguments)
