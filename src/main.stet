@@ -2,7 +2,9 @@
 import cli
 import io
 import system
+import ./candidates
 import ./ending { Attempt, Exit }
+import ./formula
 import ./generator { Generator }
 import ./listing
 import ./planner
@@ -39,6 +41,7 @@ fn find(generator: Generator, options: Options) -> Attempt {
   claim result.is_right_for(generator.template)
   claim result.wanted == if options.all { none } else { some(options.count else default_count) }
   claim result.work.used <= result.work.limit == options.limit
+  claim if succeeds { result.work.used == search.steps_taken() }
 
   var work = Work.new(options.limit)
   wanted: Int? = if options.all { none } else { options.count else default_count }
@@ -65,6 +68,12 @@ spec fn has_told(exercise: Template, attempt: Attempt, code: u8) -> Bool {
 }
 
 fn run(options: Options) -> u8 {
+  // The limit is for the whole run, and the generator can't be run apart from it.
+  claim find.calls.size <= 1
+  claim never uses search.take_step except [find]
+  claim never uses formula.Condition.decide except [search.take_step]
+  claim never uses candidates.calculate except [search.take_step]
+
   // Unless the template has a mistake, what's printed is a right run of the template that was read.
   claim if succeeds and not options.plan and result != 1 {
     any template.parse(_) returned exercise {

@@ -28,6 +28,7 @@ pub fn sample(generator: Generator, count: Int, seed: Int, edit work: Work) -> R
   claim result.is_right_for(generator.template)
   claim result.found.size <= count and work.limit == old work.limit
   claim result.found.size == count or result.is_complete or work.used == work.limit
+  claim if succeeds { work.used == old work.used + search.steps_taken() }
 
   var rng = random.new(seed), chosen = Set<List<Int>>()
 
@@ -36,6 +37,7 @@ pub fn sample(generator: Generator, count: Int, seed: Int, edit work: Work) -> R
   // on.
   draw_steps = full_run_steps(generator).to_int_clamped(0, work.limit / 2)
   while chosen.size < count and work.used < draw_steps {
+    invariant work.used == old work.used + search.steps_taken()
     invariant every values in chosen { generator.template.is_satisfied_by(values) }
 
     if search.draw(generator, edit rng, edit work) is some(values) { chosen.add(values) }

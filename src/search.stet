@@ -92,6 +92,12 @@ fn take_step(generator: Generator, at: Size, values: [Int]) -> Move {
   }
 }
 
+// A loop's first value comes with its step. This gives it each of the others.
+fn next_value(value: Int) -> Int { value + 1 }
+
+// Counts the work that's really done, and not what `Work` was told.
+pub spec fn steps_taken() -> Int { take_step.calls.size + next_value.calls.size }
+
 // A target that's wanted is added at most once, and surely if the search finished. No other is.
 spec fn is_gain(before: Int, after: Int, is_wanted: Bool, is_finished: Bool) -> Bool {
   if is_wanted {
@@ -112,6 +118,11 @@ fn explore(
   proved require at <= generator.steps.size and values.size == generator.template.variables.size
   claim keeps_earlier(generator, at, old values, values)
   claim work.limit == old work.limit and (result or work.used == work.limit)
+  claim if succeeds { work.used == old work.used + steps_taken() }
+
+  // However a loop moves on, it can't reach the later steps without paying.
+  claim if succeeds { explore.calls.size <= work.used - old work.used }
+
   claim every target: List<Int> {
     is_gain(
       (old found).count_of(target),
@@ -149,6 +160,8 @@ fn try_each(
   proved require index < values.size == generator.template.variables.size
   claim keeps_earlier(generator, at, old values, values)
   claim work.limit == old work.limit and (result or work.used == work.limit)
+  claim if succeeds { work.used == old work.used + steps_taken() }
+  claim if succeeds { explore.calls.size <= work.used - old work.used + 1 }
   claim every target: List<Int> {
     is_gain(
       (old found).count_of(target),
@@ -162,6 +175,8 @@ fn try_each(
   loop {
     invariant range.low <= value <= range.high and work.limit == old work.limit
     invariant keeps_earlier(generator, at, old values, values)
+    invariant work.used == old work.used + steps_taken()
+    invariant explore.calls.size <= work.used - old work.used
     invariant every target: List<Int> {
       is_gain(
         (old found).count_of(target),
@@ -175,7 +190,7 @@ fn try_each(
     if not explore(generator, at + 1, edit values, edit found, edit work) { return false }
     if value == range.high { return true }
     if not work.spend() { return false }
-    value += 1
+    value = next_value(value)
   }
 }
 
@@ -198,6 +213,7 @@ pub fn run(generator: Generator, edit work: Work) -> Run {
 
   // A run is only left incomplete if it has used all of its work.
   claim work.limit == old work.limit and (result.is_complete or work.used == work.limit)
+  claim if succeeds { work.used == old work.used + steps_taken() }
 
   var values = List.filled(generator.template.variables.size, 0), found = List<List<Int>>()
   is_complete = explore(generator, 0, edit values, edit found, edit work)
@@ -209,9 +225,11 @@ pub fn run(generator: Generator, edit work: Work) -> Run {
 pub fn draw(generator: Generator, edit rng: Rng, edit work: Work) -> List<Int>? {
   claim if result is some(values) { generator.template.is_satisfied_by(values) }
   claim work.limit == old work.limit
+  claim if succeeds { work.used == old work.used + steps_taken() }
 
   var values = List.filled(generator.template.variables.size, 0)
   for at in 0..generator.steps.size {
+    invariant work.used == old work.used + steps_taken()
     invariant every target: List<Int> {
       if leads_to(generator, at, values, target) { generator.template.is_satisfied_by(target) }
     }
