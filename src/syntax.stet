@@ -2,6 +2,7 @@
 import scan { Scanner }
 import ./formula { Condition, Expr, Operator, Relation }
 import ./growth
+import ./meaning
 import ./variable { Variable }
 import ./whole { Whole }
 
@@ -69,25 +70,55 @@ fn eat_relation(edit input: Scanner) -> Relation? {
   none
 }
 
-// Reads `a < b < c` as `a < b and b < c`.
+// A relation in a chain, and the expression after it.
+data Link { relation: Relation, right: Expr }
+
+// What the link at this position says of its two neighbors.
+spec fn link_truth(first: Expr, links: [Link], at: Int, values: [Int]) -> Bool? {
+  link = try links.get(at)
+  left = if at == 0 { first } else { links[at - 1].right }
+  meaning.truth(:compare(link.relation, left, link.right), values)
+}
+
+// The condition is true if each of the first `count` links is, and false if any of them is false.
+spec fn means_chain(condition: Condition, first: Expr, links: [Link], count: Int) -> Bool {
+  every values: List<Int> {
+    truth = meaning.truth(condition, values)
+    (truth == true) == (every at in 0..count { link_truth(first, links, at, values) == true })
+      and (truth == false) == (any at in 0..count { link_truth(first, links, at, values) == false })
+  }
+}
+
+// Turns `a < b < c` into `a < b and b < c`.
+fn chain_of(first: Expr, links: [Link]) -> Condition {
+  require links.size > 0
+  claim means_chain(result, first, links, links.size)
+
+  var chain = Condition.compare(links[0].relation, first, links[0].right)
+  for at in 1..links.size {
+    invariant means_chain(chain, first, links, at)
+
+    chain = :both(chain, :compare(links[at].relation, links[at - 1].right, links[at].right))
+  }
+
+  chain
+}
+
 fn read_comparison(edit input: Scanner, variables: [Variable]) -> Phrase {
   first = read_sum(edit input, variables)
   relation = eat_relation(edit input) else return first
   left = as_expr(first, input)
-  var middle = read_expr(edit input, variables)
-  var chain = Condition.compare(relation, left, middle)
+  var links: List<Link> = [Link { relation, right: read_expr(edit input, variables) }]
   while eat_relation(edit input) is some(next) {
     // An author who writes `a != b != c` is likely to mean that a differs from c too.
     if relation == :unequal or next == :unequal {
       fail input.error("!= can't be part of a chain: compare each pair, and join them by `and`")
     }
 
-    right = read_expr(edit input, variables)
-    chain = :both(chain, :compare(next, middle, right))
-    middle = right
+    links.push(Link { relation: next, right: read_expr(edit input, variables) })
   }
 
-  :truth(chain)
+  :truth(chain_of(left, links))
 }
 
 fn read_sum(edit input: Scanner, variables: [Variable]) -> Phrase {

@@ -26,9 +26,30 @@ pub spec fn Template.is_satisfied_by(self, values: [Int]) -> Bool {
     and every requirement in @requirements { meaning.holds(requirement.condition, values) }
 }
 
+spec fn all_hold(requirements: [Requirement], values: [Int]) -> Bool {
+  every requirement in requirements { meaning.holds(requirement.condition, values) }
+}
+
+// Whether these values satisfy each `require` line that has been read, before it was split up.
+spec fn satisfy_lines_read(values: [Int]) -> Bool {
+  every syntax.read_condition(_, _) returned condition { meaning.holds(condition, values) }
+}
+
 pub fn parse(text: Str) -> Template {
+  // No condition is dropped, added or changed on its way into the template.
+  claim if succeeds {
+    every values: List<Int> {
+      result.is_satisfied_by(values)
+        == (are_in_range(result.variables, values) and satisfy_lines_read(values))
+    }
+  }
+
   var template = Template {}
   for index, content in text.trim_prefix("\u{feff}").lines() {
+    invariant every values: List<Int> {
+      all_hold(template.requirements, values) == satisfy_lines_read(values)
+    }
+
     line = index + 1
     template.read_line(content, line) catch failure {
       match failure {
@@ -42,6 +63,13 @@ pub fn parse(text: Str) -> Template {
 }
 
 fn Template.read_line(edit self, content: Str, line: Int) {
+  claim if succeeds {
+    every values: List<Int> {
+      all_hold(@requirements, values)
+        == (all_hold(old @requirements, values) and satisfy_lines_read(values))
+    }
+  }
+
   var input = scan.new(content, scan.Comments { line: "#" })
   if input.skip_to_token() is none { return }
   if input.eat_keyword("require", syntax.name_bytes) {
@@ -61,6 +89,11 @@ fn Template.read_line(edit self, content: Str, line: Int) {
 
 // The sides of an `and` are kept apart, so that each can be solved or tested as early as it can.
 fn Template.add_requirement(edit self, take condition: Condition, line: Int) {
+  claim every values: List<Int> {
+    all_hold(@requirements, values)
+      == (all_hold(old @requirements, values) and meaning.holds(old condition, values))
+  }
+
   match take condition {
     :both(left, right) => {
       @add_requirement(left, line)
