@@ -208,16 +208,31 @@ fn read_atom(edit input: Scanner, variables: [Variable]) -> Phrase {
   }
 }
 
-// Reads 0.25 as 25 / 100.
 fn read_number(edit input: Scanner) -> Expr {
   before_point = input.eat_while(digits)
-  if not input.eat(".") { return literal(before_point) }
+  if not input.eat(".") { return :number(literal(before_point)) }
   after_point = input.eat_while(digits)
   if after_point.is_empty() { fail input.error("expected a digit after the point") }
-  :binary(:divide, literal(before_point + after_point), literal("1" + "0".repeat(after_point.size)))
+  decimal_literal(before_point, after_point)
 }
 
-fn literal(text: Str) -> Expr { :number(whole.parse(text) else panic("these are digits")) }
+// Turns 0.25 into 25 / 100.
+fn decimal_literal(before_point: Str, after_point: Str) -> Expr {
+  claim every values: List<Int> {
+    meaning.value(result, values) is some(ratio)
+      and ratio.top == value_of_digits(before_point.bytes + after_point.bytes, 10)
+      and ratio.bottom == whole.power(10, after_point.size)
+  }
+
+  scale = Whole.small(10).raised_to(:small(after_point.size))
+  :binary(:divide, :number(literal(before_point + after_point)), :number(scale))
+}
+
+fn literal(text: Str) -> Whole {
+  claim result.value() == value_of_digits(text.bytes, 10)
+
+  whole.parse(text) else panic("these are digits")
+}
 
 fn read_argument(edit input: Scanner, variables: [Variable]) -> Expr {
   input.expect_token("(")
