@@ -56,34 +56,58 @@ RELATIONS = {
 # A tree is a name or a number, as text, or a tuple of an operation and its operands.
 def random_expr(rng, depth):
     if depth == 0 or rng.random() < 0.2:
-        return rng.choice(list(NAMES) * 4 + ["0", "1", "2", "3", "0.5", "9" * 19])
+        return rng.choice(list(NAMES) * 5 + ["0", "1", "2", "3", "0.5", "01.250", "9" * 19])
     operation = rng.choice(list("+-*") * 4 + list("///^") + ["mod", "negative", *FUNCTIONS])
     first = random_expr(rng, depth - 1)
     if operation in ("negative", "abs"):
         return (operation, first)
     if operation == "^":
-        return (operation, first, rng.choice(["0", "2", "3", *NAMES]))
+        exponents = ["0", "2", "3", *NAMES, ("negative", "a"), ("^", "2", "0")]
+        return (operation, first, rng.choice(exponents))
     return (operation, first, random_expr(rng, depth - 1))
 
 
+# A chain's operands are its expressions and the relations between them.
 def random_condition(rng, depth):
-    kind = rng.choice(["="] * 9 + [*RELATIONS, "whole"] + ["not", "and", "or"] * depth)
+    simple = ["="] * 9 + ["chain"] * 3 + [*RELATIONS, "whole"]
+    kind = rng.choice(simple + ["not", "and", "or"] * 2 * depth)
     if kind == "whole":
         return (kind, random_expr(rng, 2))
+    if kind == "chain":
+        operands = [random_expr(rng, 1)]
+        for _ in range(rng.randint(2, 4)):
+            operands += [rng.choice(["<=", "<=", ">=", ">=", "<", ">", "="]), random_expr(rng, 1)]
+        return (kind, *operands)
     if kind in RELATIONS:
         return (kind, random_expr(rng, rng.randint(0, 3)), random_expr(rng, rng.randint(0, 2)))
     return (kind, *(random_condition(rng, depth - 1) for _ in range(1 if kind == "not" else 2)))
 
 
-def written(tree):
+# How tightly each operation binds, as README.md and NOTES.md have it.
+BINDING = {"or": 0, "and": 1, "not": 2, "chain": 3, "+": 4, "-": 4, "*": 5, "/": 5, "mod": 5}
+BINDING |= {"negative": 6, "^": 7} | dict.fromkeys(RELATIONS, 3)
+
+
+def written(tree, rng, needed=0):
+    """Writes a tree with the brackets that it needs, and now and then a pair that it doesn't."""
     if isinstance(tree, str):
         return tree
-    operation, operands = tree[0], [written(operand) for operand in tree[1:]]
-    if operation in FUNCTIONS or operation == "whole":
-        return f"{operation}({', '.join(operands)})"
-    if len(operands) == 1:
-        return f"({'-' if operation == 'negative' else 'not '}{operands[0]})"
-    return f"({operands[0]} {operation} {operands[1]})"
+    operation, *operands = tree
+    if operation not in BINDING:
+        while operation in FUNCTIONS and len(operands) > 1 and operands[0][0] == operation:
+            operands[:1] = operands[0][1:]  # gcd(gcd(a, b), c) is gcd(a, b, c).
+        return f"{operation}({', '.join(written(operand, rng) for operand in operands)})"
+    binding = BINDING[operation]
+    gap = " " if operation.isalpha() and operation != "chain" else rng.choice(["", " "])
+    if operation == "chain":
+        text = gap.join(written(operand, rng, binding + 1) for operand in operands)
+    elif len(operands) == 1:
+        text = ("not " if operation == "not" else "-") + written(operands[0], rng, binding)
+    else:
+        sides = (binding + 1, BINDING["negative"]) if operation == "^" else (binding, binding + 1)
+        left, right = (written(operand, rng, side) for operand, side in zip(operands, sides))
+        text = gap.join([left, operation, right])
+    return f"({text})" if binding < needed or rng.random() < 0.1 else text
 
 
 def value(tree, scope):
@@ -99,6 +123,8 @@ def truth(tree, scope):
     """Returns 1 for true, 0 for false, and a half for neither."""
     if tree[0] == "not":
         return 1 - truth(tree[1], scope)
+    if tree[0] == "chain":
+        return min(truth(link, scope) for link in zip(tree[2::2], tree[1::2], tree[3::2]))
     if tree[0] in ("and", "or"):
         return (min if tree[0] == "and" else max)(truth(side, scope) for side in tree[1:])
     try:
@@ -118,7 +144,7 @@ def main():
         ranges = [range(low, low + rng.randint(1, 5)) for low in lows]
         conditions = [random_condition(rng, 2) for _ in range(rng.randint(1, 3))]
         text = "".join(f"{name} in {r[0]}..{r[-1]}\n" for name, r in zip(NAMES, ranges))
-        text += "".join(f"require {written(condition)}\n" for condition in conditions)
+        text += "".join(f"require {written(condition, rng)}\n" for condition in conditions)
         text += "question: [[a]] [[b]] [[c]] [[d]]\nanswer: [[(a + 10 * b) / (c^2 + 1) - d]]\n"
         with open("template", "w") as file:
             file.write(text)
