@@ -241,4 +241,5 @@ def run_listing(lines, scope):
         yield from run_listing(rest, {**scope, name: x.numerator})
 
 
-main()
+if __name__ == "__main__":
+    main()

@@ -1,0 +1,146 @@
+#!/usr/bin/env python3
+"""Reads the built program's questions and answers as a pupil would, on random wording.
+
+Each has several lines, with blanks of every style. An argument sets the number of templates.
+"""
+import collections
+import itertools
+import os
+import random
+import re
+import subprocess
+import sys
+from fractions import Fraction
+
+from reference import NAMES, NoValue, parsed, random_expr, value, written
+
+UNITS = ["1", "x", "x^2", "y", "10^x", "1/x", "x + 1", "x-y", "-y", "(x + y)^2", "y^-1"]
+
+# A sum of terms is checked by working it out with these, at which no two units are alike.
+UNKNOWNS = {"x": 7, "y": 1009}
+
+# `places` is for a decimal, and `units` for a sum of terms.
+Blank = collections.namedtuple("Blank", "style trees places units", defaults=(None, ()))
+
+
+def random_blank(rng):
+    style = rng.choice(["plain", "bracketed", "decimal", "terms"])
+    if style == "terms":
+        units = rng.sample(UNITS, rng.randint(1, 4))
+        return Blank(style, [random_expr(rng, rng.randint(0, 2)) for _ in units], units=units)
+    if style == "decimal":
+        divisor = rng.choice(["1", "4", ("negative", "5"), "40", "125", "6"])
+        tree = ("/", random_expr(rng, 1), divisor)
+        return Blank(style, [tree], places=rng.choice([None, None, None, 0, 2, 3, 30]))
+    return Blank(style, [("/", random_expr(rng, 2), rng.choice(["1", ("negative", "6")]))])
+
+
+def blank_text(blank, rng):
+    style = {
+        "plain": "",
+        "bracketed": ": bracketed",
+        "decimal": f": decimal {'' if blank.places is None else blank.places}",
+        "terms": f": terms {', '.join(blank.units)}",
+    }[blank.style]
+    return f"[[{', '.join(written(tree, rng) for tree in blank.trees)}{style}]]"
+
+
+def can_fill(blank, scope):
+    try:
+        values = [value(tree, scope) for tree in blank.trees]
+    except (NoValue, ZeroDivisionError):
+        return False
+    if blank.style != "decimal":
+        return True
+    places = values[0].denominator.bit_length() if blank.places is None else blank.places
+    return (values[0] * 10**places).denominator == 1
+
+
+def worked_out(text):
+    """Reads algebra in which a product needs no sign, as in 2x or (1/2)(x + 1)."""
+    return value(parsed(re.sub(r"(?<=[\d)])(?=[xy(])", "*", text)), UNKNOWNS)
+
+
+def shows(text, blank, scope):
+    values = [value(tree, scope) for tree in blank.trees]
+    if blank.style == "terms":
+        exact = sum(n * worked_out(unit) for n, unit in zip(values, blank.units))
+        is_untidy = re.search(r"(?<![\d/^])[01][xy(]|[+-] -|^ ?\+|(^|[+-] )0 | [+-] 0$", text)
+        return worked_out(text) == exact and not is_untidy
+    [exact] = values
+    if blank.style == "decimal":
+        places = {None: r"(\.\d*[1-9])?", 0: ""}.get(blank.places, rf"\.\d{{{blank.places}}}")
+        sign = "-" if exact < 0 else ""
+        return re.fullmatch(rf"{sign}(0|[1-9]\d*){places}", text) and Fraction(text) == exact
+    needs_brackets = blank.style == "bracketed" and (exact < 0 or exact.denominator != 1)
+    return text == (f"({exact})" if needs_brackets else f"{exact}")
+
+
+def entries(section):
+    """Returns the lines of each numbered entry, and checks the numbers and the indents."""
+    found = []
+    for number, entry in enumerate(re.split(r"\n(?! )", section.rstrip("\n")), 1):
+        label = f"{number}. "
+        lines = entry.split("\n")
+        assert lines[0].startswith(label), entry
+        assert all(line.startswith(" " * len(label)) for line in lines[1:]), entry
+        found.append([line[len(label) :] for line in lines])
+    return found
+
+
+def check_lines(printed, lines, scope):
+    for text, blanks in zip(printed, lines, strict=True):
+        assert text.startswith("«") and text.endswith("»"), text
+        for part, blank in zip(text[1:-1].split("; "), blanks, strict=True):
+            assert shows(part, blank, scope), (part, blank, scope)
+
+
+def main():
+    rng = random.Random(1)
+    exits = collections.Counter()
+    rounds = int(sys.argv[1]) if len(sys.argv) > 1 else 300
+    for _ in range(rounds):
+        lows = [rng.randint(-4, 2) for _ in NAMES]
+        ranges = [range(low, low + rng.randint(1, 3)) for low in lows]
+        scopes = [dict(zip(NAMES, values)) for values in itertools.product(*ranges)]
+
+        # Most templates would otherwise have a blank that can't be filled.
+        blanks = (random_blank(rng) for _ in itertools.count())
+        kept = (b for b in blanks if all(can_fill(b, s) for s in scopes) or rng.random() < 0.1)
+        question, answer = (
+            [[next(kept) for _ in range(rng.randint(1, 3))] for _ in range(rng.randint(1, 3))]
+            for _ in range(2)
+        )
+        text = "".join(f"{name} in {r[0]}..{r[-1]}\n" for name, r in zip(NAMES, ranges))
+        text += "question: [[a]] [[b]] [[c]] [[d]]\n"
+        for pair in itertools.zip_longest(answer, question):
+            for kind, line in zip(("answer", "question"), pair):
+                if line:
+                    text += f"{kind}: «{'; '.join(blank_text(blank, rng) for blank in line)}»\n"
+        with open("wording", "w", encoding="utf-8") as file:
+            file.write(text)
+
+        # Picking them all at random puts them in another order.
+        options = rng.choice([["--all"], ["--count", f"{len(scopes)}"]])
+        command = [os.environ["PROGRAM"], "wording", *options]
+        done = subprocess.run(command, capture_output=True, encoding="utf-8")
+        exits[done.returncode] += 1
+        used = [blank for line in question + answer for blank in line]
+        if not all(can_fill(blank, scope) for blank in used for scope in scopes):
+            assert done.returncode == 1 and "Questions" not in done.stdout, text
+            assert done.stderr.endswith("which the conditions allow\n"), text
+            continue
+
+        assert done.returncode == 0, (text, done.stderr)
+        questions, answers = map(entries, done.stdout.split("\n\n")[3::2])
+        assert len(questions) == len(scopes), text
+        for (values, *asked), answered in zip(questions, answers, strict=True):
+            scope = dict(zip(NAMES, map(int, values.split())))
+            check_lines(asked, question, scope)
+            check_lines(answered, answer, scope)
+
+    # Otherwise the comparison would show little.
+    assert exits[0] > rounds / 2 and exits[1] > rounds / 50, exits
+
+
+main()
