@@ -1,10 +1,11 @@
 #!/usr/bin/env python3
 """Compares the built program with brute force in Python's fractions, on random templates.
 
-It checks what the proofs don't reach: reading a template, the printed questions and answers, and
-the printed generator, which it runs as a program. An argument sets the number of templates.
+It checks what the proofs don't reach: reading a template, the options, and the printed generator,
+which it runs as a program, counting its steps. An argument sets the number of templates.
 """
 import ast
+import collections
 import functools
 import itertools
 import math
@@ -154,12 +155,11 @@ def main():
             for values in itertools.product(*ranges)
             if all(truth(condition, dict(zip(NAMES, values))) == 1 for condition in conditions)
         ]
-        code, generator, found = run("--all")
-        assert (code, sorted(found)) == (0 if valid else 3, valid), text
-        assert list(run_listing(generator, {})) == found, text
-        code, _, picked = run("--count", "5")
-        assert code == (0 if len(valid) >= 5 else 3), text
-        assert len(picked) == len(set(picked) & set(valid)) == min(5, len(valid)), text
+        try:
+            generator = check_runs(valid, rng)
+        except AssertionError:
+            print(text)
+            raise
         solved += any("let " in line for line in generator)
         nonempty += bool(valid)
 
@@ -167,18 +167,63 @@ def main():
     assert min(solved, nonempty) > rounds / 4, (solved, nonempty)
 
 
+Run = collections.namedtuple("Run", "generator found steps ending")
+
+# An exit code, and the words that go with it.
+ENOUGH = (0, "as many as were asked for")
+ALL_FOUND = (0, "there are no others")
+NONE_EXIST = (3, "no combination satisfies the conditions")
+TOO_FEW = (3, "there are no others, so this is fewer than were asked for")
+CUT_SHORT = (4, "the work limit was reached, so there may be more (see --limit)")
+
+
+def check_runs(valid, rng):
+    """Runs the template in full and by --count, with and without a limit. Returns its generator."""
+    full = run("--all")
+    assert sorted(full.found) == valid and full.ending == (ALL_FOUND if valid else NONE_EXIST)
+    events = list(run_listing(full.generator, {}))
+    assert [event for event in events if event != STEP] == full.found
+    step_positions = [at for at, event in enumerate(events) if event == STEP]
+    assert full.steps == len(step_positions)
+
+    # A limit stops the printed generator just before the step that would pass it.
+    assert run("--all", "--limit", full.steps) == full
+    for limit in {full.steps - 1, rng.randrange(full.steps)}:
+        reached = [event for event in events[: step_positions[limit]] if event != STEP]
+        assert run("--all", "--limit", limit) == (full.generator, reached, limit, CUT_SHORT), limit
+
+    # Draws take about half of the limit, so this one leaves enough for a full run.
+    ample = 2 * (full.steps + len(full.generator))
+    for count, limit in (5, 10_000_000), (rng.randint(1, 9), rng.randint(0, ample)):
+        picked = run("--count", count, "--limit", limit, "--seed", rng.randrange(100))
+        assert len(picked.found) == len(set(picked.found) & set(valid)) <= count, (count, limit)
+        assert picked.steps <= limit
+        if len(picked.found) == count:
+            assert picked.ending == ENOUGH
+        elif picked.ending == CUT_SHORT:
+            assert picked.steps == limit < ample
+        else:
+            assert sorted(picked.found) == valid
+            assert picked.ending == (TOO_FEW if valid else NONE_EXIST)
+    return full.generator
+
+
 def run(*options):
-    """Returns the exit code, the generator's lines and each question's values."""
-    done = subprocess.run([os.environ["PROGRAM"], "template", *options], capture_output=True)
-    assert done.returncode in (0, 3), done.stderr
-    sections = [section.splitlines() for section in done.stdout.decode().split("\n\n")]
+    """Runs the program, and reads each question's values."""
+    command = [os.environ["PROGRAM"], "template", *map(str, options)]
+    done = subprocess.run(command, capture_output=True, text=True)
+    said = re.fullmatch(r"exgen: ([\d,]+) versions? in ([\d,]+) steps?: (.*)\n", done.stderr)
+    assert said, done.stderr
+    count, steps = (int(number.replace(",", "")) for number in said.group(1, 2))
+    sections = [section.splitlines() for section in done.stdout.split("\n\n")]
     questions, answers = sections[3::2] or ([], [])
     found = [tuple(map(int, question.split()[1:])) for question in questions]
     assert questions == [f"{n} {a} {b} {c} {d}" for n, (a, b, c, d) in numbered(found)]
     assert answers == [
         f"{n} {Fraction(a + 10 * b, c * c + 1) - d}" for n, (a, b, c, d) in numbered(found)
     ]
-    return done.returncode, [line.split("#")[0].rstrip() for line in sections[1]], found
+    assert count == len(found)
+    return Run(sections[1], found, steps, (done.returncode, said[3]))
 
 
 def numbered(items):
@@ -215,13 +260,21 @@ def tree_of(node):
     return ast.unparse(node)
 
 
+STEP = "step"
+
+
 def run_listing(lines, scope):
-    """Yields what the printed generator says that it does."""
-    line, rest = lines[0].strip(), lines[1:]
+    """Yields each combination that the printed generator finds, and STEP as it starts each step."""
+    code, _, source = lines[0].partition("#")
+    line, rest = code.strip(), lines[1:]
+    if source:  # Each test and each calculation names the line that it comes from.
+        yield STEP
     if line == "yield (a, b, c, d)":
         yield tuple(scope[name] for name in NAMES)
     elif loop := re.fullmatch(r"(?:for|let) (\w) (?:in|be each of) (-?\d+)\.\.(-?\d+):?", line):
         for x in range(int(loop[2]), int(loop[3]) + 1):
+            if line.startswith("for") or x > int(loop[2]):  # A calculation gives its first value.
+                yield STEP
             yield from run_listing(rest, {**scope, loop[1]: x})
     elif line.startswith("require "):
         if truth(parsed(line[8:]), scope) == 1:
