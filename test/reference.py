@@ -157,6 +157,7 @@ def main():
         ]
         try:
             generator = check_runs(valid, rng)
+            check_tests_are_early(generator)
         except AssertionError:
             print(text)
             raise
@@ -206,6 +207,17 @@ def check_runs(valid, rng):
             assert sorted(picked.found) == valid
             assert picked.ending == (TOO_FEW if valid else NONE_EXIST)
     return full.generator
+
+
+def check_tests_are_early(generator):
+    """A test that doesn't read the variable that was set last could have come before it."""
+    latest = None
+    for line, following in zip(generator, generator[1:]):
+        if setting := re.match(r" *(?:for|let) (\w) ", line):
+            latest = setting[1]
+        starts_calculation = re.fullmatch(r" *let [^#]*", following)
+        if latest and re.match(r" *require .*#", line) and not starts_calculation:
+            assert re.search(rf"\b{latest}\b", line), line
 
 
 def run(*options):
