@@ -24,10 +24,6 @@ pub proof fn divides_multiple(divisor: Int, times: Int, n: Int) {
 pub proof fn sign_is_ignored(divisor: Int, n: Int) {
   require divides(divisor, magnitude(n))
   claim divides(divisor, n) and divides(-divisor, n)
-
-  times = if n < 0 { -cofactor(divisor, -n) } else { cofactor(divisor, n) }
-  divides_multiple(divisor, times, n)
-  divides_multiple(-divisor, -times, n)
 }
 
 // The gcd divides both numbers. It's 0 only if both are, when there's no greatest.
@@ -37,11 +33,7 @@ pub proof fn gcd_divides_both(a: Int, b: Int) {
   claim divides(gcd(a, b), a) and divides(gcd(a, b), b)
   claim gcd(a, b) >= 0 and (gcd(a, b) == 0) == (a == 0 and b == 0)
 
-  if b > 0 {
-    gcd_divides_both(b, a % b)
-    common = gcd(a, b)
-    divides_multiple(common, a / b * cofactor(common, b) + cofactor(common, a % b), a)
-  }
+  if b > 0 { gcd_divides_both(b, a % b) }
 }
 
 // No greater number divides both. In fact, each one that does divides the gcd.
@@ -52,7 +44,6 @@ pub proof fn gcd_is_greatest(a: Int, b: Int, divisor: Int) {
 
   gcd_divides_both(a, b)
   divides_scaled_gcd(a, b, 1, divisor)
-  prove gcd(a, b) == divisor * cofactor(divisor, gcd(a, b))
 }
 
 // Where the gcd is 1, this is Euclid's lemma.
@@ -62,6 +53,7 @@ pub proof fn divides_scaled_gcd(a: Int, b: Int, scale: Int, divisor: Int) {
   claim divides(divisor, gcd(a, b) * scale)
 
   if b > 0 {
+    // The remainder is a less a multiple of b, so whatever divides those two divides it as well.
     times = cofactor(divisor, a * scale) - a / b * cofactor(divisor, b * scale)
     divides_multiple(divisor, times, a % b * scale)
     divides_scaled_gcd(b, a % b, scale, divisor)
@@ -73,10 +65,7 @@ pub proof fn gcd_of_multiples(a: Int, b: Int, scale: Int) {
   decreases b
   claim gcd(scale * a, scale * b) == scale * gcd(a, b)
 
-  if b > 0 {
-    division_is_unique(scale * a, scale * b, a / b, scale * (a % b))
-    gcd_of_multiples(b, a % b, scale)
-  }
+  if b > 0 { gcd_of_multiples(b, a % b, scale) }
 }
 
 // The lcm is a multiple of both numbers, and is positive unless one of them is 0.
@@ -87,10 +76,6 @@ pub proof fn lcm_is_multiple_of_both(a: Int, b: Int) {
   claim lcm(a, b) * gcd(a, b) == a * b
 
   gcd_divides_both(a, b)
-  common = gcd(a, b)
-  prove lcm(a, b) == cofactor(common, a) * b
-  divides_multiple(b, cofactor(common, a), lcm(a, b))
-  divides_multiple(a, cofactor(common, b), lcm(a, b))
 }
 
 // No smaller positive number is a multiple of both.
@@ -99,9 +84,6 @@ pub proof fn lcm_is_least(a: Int, b: Int, multiple: Int) {
   claim lcm(a, b) <= multiple
 
   gcd_divides_both(a, b)
-  lcm_is_multiple_of_both(a, b)
-  divides_multiple(a * b, cofactor(b, multiple), a * multiple)
-  divides_multiple(a * b, cofactor(a, multiple), b * multiple)
   divides_scaled_gcd(a, b, multiple, a * b)
   times = cofactor(a * b, gcd(a, b) * multiple)
   prove gcd(a, b) * multiple == gcd(a, b) * (lcm(a, b) * times)
@@ -112,7 +94,4 @@ pub proof fn lcm_is_least(a: Int, b: Int, multiple: Int) {
 pub proof fn modulo_is_remainder(a: Int, b: Int) {
   require b != 0
   claim modulo(a, b) is some(rest) and divides(b, a - rest) and (0 <= rest < b or b < rest <= 0)
-
-  divides_multiple(b, a / b, a - a % b)
-  divides_multiple(b, a / b - 1, a - a % b - b)
 }

@@ -176,9 +176,6 @@ pub fn Fraction.lowest_terms(self) -> (Whole, Whole) {
   proof {
     divisors.divides_multiple(common.value(), top.value(), @top.value())
     divisors.divides_multiple(common.value(), bottom.value(), @bottom.value())
-    size = gcd(magnitude(@top.value()), magnitude(@bottom.value()))
-    prove common.value() == if @bottom.value() < 0 { -size } else { size }
-    unfold @ratio().reduced()
   }
 
   (top, bottom)

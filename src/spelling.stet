@@ -83,11 +83,9 @@ pub proof fn plain_is_exact(value: Ratio) {
   decimal_back(magnitude(top))
   decimal_back(bottom)
   size = if bottom == 1 { above } else { above + "/" + below }
-  prove reading.are_digits(above) and reading.are_digits(below)
   if bottom != 1 { fraction_reads(above, below) }
   prove reading.unsigned(size) == Ratio { top: magnitude(top), bottom }
   prove plain(value) == if top < 0 { "-" + size } else { size }
-  signed_reads(size)
 }
 
 // So does a bracketed one.
@@ -96,8 +94,6 @@ pub proof fn bracketed_is_exact(value: Ratio) {
   claim reading.number(bracketed(value)) == value.reduced()
 
   plain_is_exact(value)
-  text = "(" + plain(value) + ")"
-  prove text[1..text.size - 1] == plain(value)
 }
 
 // A decimal reads as its exact value, and has as many places as were asked for.
@@ -117,12 +113,7 @@ pub proof fn decimal_is_exact(value: Ratio, places: Int?) {
     divides_multiple(bottom, magnitude(top) * cofactor(bottom, scale), magnitude(top) * scale)
     scaled = cofactor(bottom, magnitude(top) * scale)
     power_is_positive(shown)
-    prove scaled >= 0
     point_reads(scaled, shown)
-    signed_reads(with_point(scaled, shown))
-    read = Ratio { top: if top < 0 { -scaled } else { scaled }, bottom: scale }
-    prove as_decimal(value, places) is some(text) and reading.number(text) == read
-    equals_is_transitive(read, value.reduced(), value)
   }
 }
 
@@ -135,8 +126,6 @@ pub proof fn exact_decimal_is_written(value: Ratio, scaled: Int, places: Int) {
   Ratio { top, bottom } = value.reduced()
   scale = power(10, places)
   equals_is_transitive(value.reduced(), value, Ratio { top: scaled, bottom: scale })
-  divides_multiple(bottom, if top < 0 { -scaled } else { scaled }, magnitude(top) * scale)
-  divides_multiple(bottom, scale, bottom * scale)
   divisors.divides_scaled_gcd(magnitude(top), bottom, scale, bottom)
   enough_places(bottom, places)
 }
@@ -164,7 +153,6 @@ proof fn terms_read(terms: [Term]) {
       at = nonzero_terms(earlier).size
       signed_term_reads(last, at == 0)
       prove text[..at] == nonzero_terms(earlier) and text[at..] == signed_term(last, at == 0)
-      prove reading.lists_terms(text[..at], earlier) and reading.is_term(text[at..], last, at == 0)
     }
   }
 }
@@ -177,8 +165,6 @@ proof fn signed_term_reads(term: Term, is_first: Bool) {
 
   size = if term.coefficient.sign() < 0 { term.coefficient.negated() } else { term.coefficient }
   unsigned_term_reads(size, term.unit)
-  body = unsigned_term(size, term.unit)
-  prove text[text.size - body.size..] == body
 }
 
 proof fn unsigned_term_reads(size: Ratio, unit: [u8]) {
@@ -188,15 +174,10 @@ proof fn unsigned_term_reads(size: Ratio, unit: [u8]) {
   claim text.size > 0 and reading.coefficient(text, unit) is some(read) and read.equals(size)
 
   plain_is_exact(size)
-  bracketed_is_exact(size)
-  unfold plain(size)
   if unit != "1" and size.top != size.bottom {
     number = bracketed(size)
     rest = text[number.size..]
-    prove text == number + rest and (rest == unit or rest == "(" + unit + ")")
-    prove not ('0' <= rest[0] <= '9' or rest[0] == '.')
     bracketed_ends(size, rest)
-    prove text[..number.size] == number
   }
 }
 
@@ -208,28 +189,17 @@ proof fn bracketed_ends(size: Ratio, rest: [u8]) {
   claim number.size > 0 and reading.number_end(number + rest) == number.size
 
   Ratio { top, bottom } = size.reduced()
-  prove top > 0
-  prove reading.are_digits(decimal(top)) and reading.are_digits(decimal(bottom))
   if size.to_whole() is some(n) {
     prove top * size.bottom == n * bottom * size.bottom
     divides_multiple(bottom, n, top)
-    divides_multiple(bottom, 1, bottom)
-    divisors.gcd_is_greatest(top, bottom, bottom)
-    prove number == decimal(top)
-    prove (number + rest)[number.size] == rest[0]
   } else {
     prove every c in plain(size) { c != ')' }
-    prove number == "(" + plain(size) + ")"
-    prove (number + rest)[number.size - 1] == ')'
-    prove (number + rest).find(')') == number.size - 1
   }
 }
 
 proof fn equals_is_transitive(a: Ratio, b: Ratio, c: Ratio) {
   require a.equals(b), b.equals(c)
   claim a.equals(c)
-
-  prove a.top * c.bottom * b.bottom == c.top * a.bottom * b.bottom
 }
 
 proof fn power_is_positive(places: Int) { claim power(10, places) > 0 }
@@ -240,15 +210,9 @@ proof fn enough_places(bottom: Int, places: Int) {
   claim divides(bottom, power(10, places))
     == (places_needed(bottom) is some(needed) and needed <= places)
 
-  if bottom == 1 {
-    divides_multiple(1, power(10, places), power(10, places))
-  } else {
-    if places == 0 {
-      prove not divides(bottom, 1) by { unfold divides(bottom, 1) }
-    } else {
-      one_place(bottom, power(10, places - 1))
-      enough_places(bottom / gcd(bottom, 10), places - 1)
-    }
+  if bottom > 1 and places > 0 {
+    one_place(bottom, power(10, places - 1))
+    enough_places(bottom / gcd(bottom, 10), places - 1)
   }
 }
 
@@ -261,17 +225,14 @@ proof fn one_place(bottom: Int, scale: Int) {
 
   divisors.gcd_divides_both(bottom, 10)
   rest = cofactor(common, bottom)
-  prove rest == bottom / common
   if divides(rest, scale) {
     divides_multiple(bottom, cofactor(common, 10) * cofactor(rest, scale), 10 * scale)
   }
 
   if divides(bottom, 10 * scale) {
-    divides_multiple(bottom, scale, bottom * scale)
     divisors.divides_scaled_gcd(bottom, 10, scale, bottom)
     times = cofactor(bottom, common * scale)
     prove common * scale == common * (rest * times)
-    divides_multiple(rest, times, scale)
   }
 }
 
@@ -281,7 +242,6 @@ proof fn zeros_add_nothing(zeros: [u8], digits: [u8]) {
   claim value_of_digits(zeros + digits, 10) == value_of_digits(digits, 10)
 
   if digits.size > 0 {
-    prove (zeros + digits)[..zeros.size + digits.size - 1] == zeros + digits[..digits.size - 1]
     zeros_add_nothing(zeros, digits[..digits.size - 1])
   } else {
     if zeros.size > 0 { zeros_add_nothing(zeros[..zeros.size - 1], digits) }
@@ -314,7 +274,6 @@ proof fn point_reads(scaled: Int, places: Int) {
     prove text == before + "." + after and before + after == digits
     prove reading.are_digits(before) and reading.are_digits(after)
     prove text.cut('/').1 is none
-    prove text.cut('.') == (before, some(after))
   }
 }
 
@@ -322,16 +281,4 @@ proof fn fraction_reads(above: [u8], below: [u8]) {
   require reading.are_digits(above), reading.are_digits(below)
   claim reading.unsigned(above + "/" + below)
     == Ratio { top: value_of_digits(above, 10), bottom: value_of_digits(below, 10) }
-
-  prove (above + "/" + below).cut('/') == (above, some(below))
-}
-
-proof fn signed_reads(size: [u8]) {
-  require size.size > 0, '0' <= size[0] <= '9'
-  claim reading.signed(size) == reading.unsigned(size)
-    and reading.number(size) == reading.signed(size)
-  claim if reading.unsigned(size) is some(read) { reading.signed("-" + size) == read.negated() }
-  claim reading.number("-" + size) == reading.signed("-" + size)
-
-  prove ("-" + size)[1..] == size
 }

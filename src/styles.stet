@@ -104,7 +104,6 @@ pub fn sum_of_terms(terms: [(Fraction, Text)]) -> Text {
   for at, (coefficient, unit) in terms {
     invariant text == spelling.nonzero_terms(exact_terms(terms)[..at])
 
-    prove exact_terms(terms)[..at + 1][..at] == exact_terms(terms)[..at]
     if coefficient.sign() == 0 { continue }
     is_negative = coefficient.sign() < 0
     if not text.is_empty() {

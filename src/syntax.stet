@@ -96,8 +96,6 @@ fn chain_of(first: Expr, links: [Link]) -> Condition {
 
   var chain = Condition.compare(links[0].relation, first, links[0].right)
   for at in 1..links.size {
-    invariant means_chain(chain, first, links, at)
-
     chain = :both(chain, :compare(links[at].relation, links[at - 1].right, links[at].right))
   }
 

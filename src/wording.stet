@@ -166,9 +166,9 @@ pub fn Wording.fill(self, values: [Int]) -> Text {
 
   var filled = ""
   for at, piece in @pieces {
+    // What has been written is the earlier pieces, filled in.
     invariant joined(@pieces[..at], values) == filled.bytes
 
-    prove @pieces[..at + 1][..at] == @pieces[..at]
     proof one_gap_spoils_all(@pieces, at + 1, values)
     match piece {
       :text(text) => filled.add(text)
