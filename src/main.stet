@@ -74,9 +74,9 @@ fn run(options: Options) -> u8 {
   claim never uses formula.Condition.decide except [search.take_step]
   claim never uses candidates.calculate except [search.take_step]
 
-  // Unless the template has a mistake, what's printed is a right run of the template that was read.
-  claim if succeeds and not options.plan and result != 1 {
-    any template.parse(_) returned exercise {
+  // Unless the template is refused first, what's printed is a right run of the one that was read.
+  claim if succeeds and not options.plan {
+    (result == 1 and not find called) or any template.parse(_) returned exercise {
       any find(_, asked) returned attempt {
         identical(asked, options)
           and attempt.is_right_for(exercise)
