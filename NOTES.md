@@ -7,7 +7,8 @@
 - It doesn't say what a zero divisor should lead to. Skipping it would lose valid combinations, as
   `0 * x = 0` holds for every x. Here the generator then loops over that variable's range.
 - It doesn't say what the work limit counts. Here it counts the generator's steps: each value that
-  a loop tries, each calculation and each test.
+  a loop tries, each calculation and each test. A calculation's one step covers its checks and the
+  first value that it gives.
 
 ## Rules that must always hold
 1. Every version satisfies all of my ranges and conditions, in exact arithmetic: nothing is rounded
@@ -37,5 +38,6 @@
   a number, as in `2(10^x)`. Otherwise a unit is copied as it is.
 - Versions differ in their variables. If two questions read alike, both are kept, with a note.
 - `--count` spends up to half of the limit on random draws. If those find too few, it runs the
-  generator in order with the rest, and picks at random from what that finds.
+  generator in order with the rest, and picks at random from what that finds. If the limit stops
+  that run after it has found enough, the command succeeds, and the picks favor the earlier values.
 - With `--plan`, a template needs no question or answer.

@@ -102,22 +102,52 @@ A **blank** in the wording shows any expression:
 NOTES.md has the finer rules.
 
 ## What's proved, and what's tested
-These are proved, from the template as it was read to the combinations that a run returns.
-src/meaning.stet defines what a condition means.
+The proofs run from the conditions and wording as they were read to the text that's printed. They
+don't say that a run can't crash or run out of memory.
+
+### Proved
+**Conditions.** src/meaning.stet defines what one means.
+- Splitting a chain or an `and` drops, adds and changes no condition.
+- A number's digits give its exact value, with or without a point.
 - Every combination is within your ranges and satisfies all of your conditions, in exact arithmetic.
 - No combination is returned twice, and a complete run finds every valid one. That holds whichever
   order the planner chooses.
 - A calculation gives just the values in the variable's range that solve its rearranged equation.
   So a remainder gives none, and a zero divisor gives all or none.
-- The count of steps never passes the limit. A run only falls short of what you asked for if it has
-  found every combination or used every step.
+- `gcd` is the greatest number that divides both, `lcm` is their least common multiple, and `mod`
+  leaves the remainder that has the divisor's sign (src/divisors.stet).
 
-That the planner's order sets each variable once, from variables that are already known, is checked
-on every run. The proofs don't say that a run can't crash or run out of memory.
+**Questions and answers.** src/reading.stet defines what a written number or sum means.
+- When a generator is run and the exit code is 0, 3 or 4, it's followed by just the questions and
+  answers for what it found. The two with the same number come from the same combination.
+- A plain or a bracketed blank reads back as its exact value, in lowest terms.
+- A decimal reads back as its exact value, with the places that you asked for. It's only refused if
+  it has no value or would have to be rounded.
+- A sum of terms shows each term that isn't zero, with its exact coefficient and its own unit. The
+  proof takes a unit to be one factor. Bracketing one that isn't, such as `x + 1`, is only tested.
 
-These are only tested:
-- Reading a template, and printing the generator, the questions, the answer key and the ending.
-  test/reference.py compares these with brute force on random templates, and runs the printed
-  generator too.
-- That the plan is a quick one, that each test runs as early as it can, and that each step is counted.
-- That random picks vary, and that an enormous power is refused.
+**The limit and the ending.**
+- Each test, calculation and further value of a loop is counted, and the count never passes the
+  limit. That bounds steps, and not time: reading, planning and printing aren't counted.
+- The closing message and the exit code only say that there are no others, or none at all, if no
+  valid combination is missing. Any other run that falls short of what you asked for ends with 4,
+  says that the limit was reached, and has used every step. The exceptions are a blank that can't be
+  filled and output that can't be written, which end the run with 1 or 2 instead.
+- The message gives the true numbers of versions and steps. Its proof stops where it's handed over
+  to be put on standard error.
+
+### Checked on every run
+- The planner's order sets each variable once, from variables that are already known.
+- The divisions that reduce a fraction or make a decimal leave no remainder.
+
+### Only tested
+- Reading the options, and a template's text: its ranges, names, operators, precedence and blanks,
+  and which digits make up a number. test/reference.py compares random templates with brute force,
+  and writes them with chains and few brackets.
+- That the printed generator is the one that runs, with its checks for a zero divisor and a
+  remainder. test/reference.py runs it as a program, counts its steps, and checks that `--limit`
+  stops at the same place.
+- That the wording is read as it was written, and that blanks look tidy, with no `1x` or needless
+  zeros. test/wording.py reads back random wording of several lines, in every style.
+- That the plan is a quick one, and that each test runs as early as it can.
+- That random picks vary, that an enormous power is refused, and the messages for mistakes.
