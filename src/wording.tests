@@ -28,6 +28,40 @@ test "a coefficient multiplies all of a unit that's a sum or has a sign" {
     == `6(x + 1)^2 + 6x^-1 + 6e^{n-1} + 6|x - 1|`
 }
 
+test "a sum is bracketed however its sign is written" {
+  unit = each("x – 1", "x ∓ 1", `x \pm 1`, "P(A|B) + P(B)", "|0⟩ + |1⟩", "f|₀ + 1", `{x + 1}`)
+  expect filled("[[a: terms {unit}]]") == "6({unit})"
+}
+
+test "a coefficient and a fraction don't make a mixed number" {
+  unit = each("½x", `\frac{1}{2}x`, `\tfrac12`, `{10}^x`)
+  expect filled("[[a: terms {unit}]]") == "6({unit})"
+  expect filled("[[1: terms {unit}]]") == unit
+}
+
+test "a pasted space isn't part of a unit" {
+  expect filled("[[a, b: terms x,\u{a0}1\u{200b}]]") == "6x - 4"
+}
+
+test "a unit that's one factor gets no brackets" {
+  unit = each(
+    "x⁻¹",
+    "√x",
+    "x·y",
+    "∂x",
+    "∠A",
+    "P(A|B)",
+    "|0⟩",
+    "x|x − 1|",
+    "€",
+    `\sqrt{x + 1}`,
+    `\pi`,
+    `\pmb{x}`,
+  )
+
+  expect filled("[[a: terms {unit}]]") == "6{unit}"
+}
+
 test "the text around the blanks is kept" {
   expect filled(`#1: \frac{[[a]]}{[[b]]} × π in [[[b]], [[a]]]`)
     == `#1: \frac{6}{-4} × π in [-4, 6]`
