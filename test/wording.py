@@ -16,17 +16,43 @@ from reference import NAMES, NoValue, parsed, random_expr, value, written
 
 UNITS = ["1", "x", "x^2", "y", "10^x", "1/x", "x + 1", "x-y", "-y", "(x + y)^2", "y^-1"]
 
+# Other units are made up from these, as an author might type or paste them.
+STARTS = ["½", "⅔", r"\frac{1}{2}", r"\dfrac{2}{3}", "{10}^x", "{x + y}", "３"]
+FACTORS = ["x", "y", "x^2", "x⁻¹", "(x – y)", "|x - y|", "P(A|B)", "P(B)", "|0⟩", "|1⟩"]
+PLUSES = ["+", "＋", "±", r"\pm "]
+MINUSES = ["-", "−", "‐", "‑", "–", "—", "－", "∓", r"\mp "]
+SPACES = [" ", " ", "", "\u00a0", "\u2009", "\u200b"]
+
 # A sum of terms is checked by working it out with these, at which no two units are alike.
-UNKNOWNS = {"x": 7, "y": 1009}
+UNKNOWNS = {"x": 7, "y": 1009, "p": 13, "q": 101, "k": 17, "l": 211}
+
+# What a reader takes each of these for. A fraction is kept as one character, for now.
+READINGS = {"P(A|B)": "p", "P(B)": "q", "|0⟩": "k", "|1⟩": "l", "|x - y|": "(y - x)"}
+READINGS |= {r"\frac{1}{2}": "½", r"\dfrac{2}{3}": "⅔", "３": "3", "⁻¹": "^-1"}
+READINGS |= dict.fromkeys(PLUSES, "+") | dict.fromkeys(MINUSES, "-")
+READINGS |= dict.fromkeys([*SPACES, "{", "}"], "")  # Once it's typeset, these can't be seen.
 
 # `places` is for a decimal, and `units` for a sum of terms.
 Blank = collections.namedtuple("Blank", "style trees places units", defaults=(None, ()))
 
 
+def random_product(rng):
+    start = rng.choice(STARTS) if rng.random() < 0.3 else ""
+    return start + "".join(rng.choices(FACTORS, k=rng.randint(1, 2)))
+
+
+def random_unit(rng):
+    text = rng.choice(["", "", "", random_product(rng), random_product(rng), " "])
+    if text:
+        text += rng.choice(SPACES) + rng.choice(PLUSES + MINUSES) + rng.choice(SPACES)
+    return text + random_product(rng)
+
+
 def random_blank(rng):
     style = rng.choice(["plain", "bracketed", "decimal", "terms"])
     if style == "terms":
-        units = rng.sample(UNITS, rng.randint(1, 4))
+        units = rng.sample(UNITS + [random_unit(rng) for _ in UNITS], rng.randint(1, 4))
+        units = [rng.choice(SPACES) + unit + rng.choice(SPACES) for unit in units]
         return Blank(style, [random_expr(rng, rng.randint(0, 2)) for _ in units], units=units)
     if style == "decimal":
         divisor = rng.choice(["1", "4", ("negative", "5"), "40", "125", "6"])
@@ -57,8 +83,12 @@ def can_fill(blank, scope):
 
 
 def worked_out(text):
-    """Reads algebra in which a product needs no sign, as in 2x or (1/2)(x + 1)."""
-    return value(parsed(re.sub(r"(?<=[\d)])(?=[xy(])", "*", text)), UNKNOWNS)
+    """Reads algebra in which a product needs no sign, as in 2x or (1/2)(x + 1), but 2½ is a sum."""
+    for seen, meant in READINGS.items():
+        text = text.replace(seen, meant)
+    text = re.sub(r"(\d*)([½⅔])", r"(\1+\2)", text).replace("½", "1/2").replace("⅔", "2/3")
+    text = text.replace("(+", "(").removeprefix("+")
+    return value(parsed(re.sub(r"(?<=[\w)])(?=[a-z(])", "*", text)), UNKNOWNS)
 
 
 def shows(text, blank, scope):
