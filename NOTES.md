@@ -33,9 +33,12 @@
 - Brackets, signs and `not` can nest about 200 deep, and a decimal can be padded to 255 places.
 - If a chosen combination leaves a blank with no value, or a decimal would need rounding, that's a
   mistake in the template: it names the values, and no questions are printed.
-- In a sum of terms, a unit gets brackets if it has a `+` or a `-` that isn't in brackets, between
-  bars or just after `^`, as in `2(x + 1)`. One that starts with a digit or a point gets them after
-  a number, as in `2(10^x)`. Otherwise a unit is copied as it is.
+- In a sum of terms, a unit gets brackets if it has a sign that isn't in brackets or just after `^`,
+  as in `2(x + 1)`. A sign is `+`, any dash, `\pm`, `\mp`, or a symbol such as `±` or `∪` that isn't
+  part of a product. Bars count as brackets only at the unit's end or before `^`, and braces at its
+  start don't count, since LaTeX doesn't show them.
+- A unit that starts with a digit, a point or a fraction such as `½` or `\frac` gets brackets after a
+  number, as in `2(10^x)`. Spaces of any kind around a unit are dropped.
 - Versions differ in their variables. If two questions read alike, both are kept, with a note.
 - `--count` spends up to half of the limit on random draws. If those find too few, it runs the
   generator in order with the rest, and picks at random from what that finds. If the limit stops

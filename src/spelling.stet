@@ -3,6 +3,7 @@
 import ./divisors { cofactor, divides, divides_multiple }
 import ./fraction { Ratio }
 import ./reading { Term }
+import ./units
 import ./whole { gcd, magnitude, power }
 
 pub spec fn plain(value: Ratio) -> [u8] {
@@ -49,8 +50,10 @@ pub spec fn unsigned_term(size: Ratio, unit: [u8]) -> [u8] {
   opaque
   if unit == "1" { return plain(size) }
   if size.top == size.bottom { return unit }
-  starts_like_number = unit.size > 0 and ('0' <= unit[0] <= '9' or unit[0] == '.')
-  bracketed(size) + if starts_like_number { "(" + unit + ")" } else { unit }
+
+  // Only a proof's text can be too long to pass to code.
+  needs_brackets = unit.size > Size.max_items() or units.starts_like_number(unit)
+  bracketed(size) + if needs_brackets { "(" + unit + ")" } else { unit }
 }
 
 pub spec fn signed_term(term: Term, is_first: Bool) -> [u8] {

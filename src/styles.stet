@@ -3,6 +3,7 @@ import ./divisors
 import ./fraction { Fraction }
 import ./reading { Term }
 import ./spelling
+import ./units
 import ./whole { Whole, magnitude }
 
 // Brackets a negative number or a fraction, so that it can follow an operator.
@@ -61,28 +62,9 @@ fn with_point(scaled: Whole, places: Size) -> Text {
   if places == 0 { digits } else { "{digits[..point]}.{digits[point..]}" }
 }
 
-// Brackets a unit such as x + 1, of which a coefficient or a minus sign would only reach a part.
-pub fn as_one_factor(unit: Str) -> Text {
-  var depth = 0, is_between_bars = false, is_exponent = false
-  for c in unit.chars {
-    match c {
-      '(' | '[' | '{' => depth += 1
-      ')' | ']' | '}' => depth -= 1
-      '|' => is_between_bars = not is_between_bars
-      '+' | '-' | '−' | '±' if depth <= 0 and not is_between_bars and not is_exponent =>
-        return "({unit})"
-      else => {}
-    }
-
-    is_exponent = c == '^'
-  }
-
-  unit
-}
-
 // Without brackets, 2 times 10^x would read as 210^x.
 fn after_number(unit: Str) -> Text {
-  if unit.get(0) is some('0'..='9' | '.') { "({unit})" } else { unit }
+  if units.starts_like_number(unit) { "({unit})" } else { unit }
 }
 
 fn unsigned_term(size: Fraction, unit: Str) -> Text {

@@ -7,6 +7,7 @@ import ./reading { Term }
 import ./spelling
 import ./styles
 import ./syntax
+import ./units
 import ./variable { Variable }
 
 type Unit = Text where it.size > 0
@@ -75,12 +76,14 @@ fn read_blank(edit input: Scanner, variables: [Variable]) -> Blank {
 }
 
 fn read_terms(edit input: Scanner, coefficients: [Expr]) -> Blank {
-  units = input.eat_until_text("]]").split(',').map(unit => unit.trim())
-  if units.size != coefficients.size or units.any(unit => unit.is_empty()) {
+  written = input.eat_until_text("]]").split(',').map(unit => units.trimmed(unit))
+  if written.size != coefficients.size or written.any(unit => unit.is_empty()) {
     fail input.error("expected a unit for each value, such as x, or 1 for a constant")
   }
 
-  :terms(List.filled_by(units.size, i => (coefficients[i], Unit(styles.as_one_factor(units[i])))))
+  :terms(
+    List.filled_by(written.size, i => (coefficients[i], Unit(units.as_one_factor(written[i]))))
+  )
 }
 
 spec fn exact_terms(terms: [(Expr, Unit)], values: [Int]) -> [Term]? {

@@ -29,7 +29,8 @@ test "a coefficient multiplies all of a unit that's a sum or has a sign" {
 }
 
 test "a sum is bracketed however its sign is written" {
-  unit = each("x – 1", "x ∓ 1", `x \pm 1`, "P(A|B) + P(B)", "|0⟩ + |1⟩", "f|₀ + 1", `{x + 1}`)
+  unit =
+    each("x – 1", "x ∓ 1", `x \pm 1`, "P(A|B) + P(B)", "|0⟩ + |1⟩", "f|₀ + 1", "x^(2)+1", `{x + 1}`)
   expect filled("[[a: terms {unit}]]") == "6({unit})"
 }
 
