@@ -63,6 +63,18 @@ test "a unit that's one factor gets no brackets" {
   expect filled("[[a: terms {unit}]]") == "6{unit}"
 }
 
+test "a unit keeps its own brackets and commas" {
+  expect filled("[[a, 0: terms E[X], E[Y]]].") == "6E[X]."
+  expect filled("[[a, b: terms f(x, y), u[v[1]]]]") == "6f(x, y) - 4u[v[1]]"
+  expect filled("[[[a, b: terms x, 1]], [[a: terms x]]]") == "[6x - 4, 6x]"
+  expect mistake("[[a, b: terms f(x, y)]]").contains("expected a unit for each value")
+}
+
+test "a unit's brackets have to pair up" {
+  expect mistake("[[a, b: terms (x, y]]").ends_with("a unit's brackets have to pair up")
+  expect mistake("[[a, b: terms x), y]]") == "26: a unit's brackets have to pair up"
+}
+
 test "the text around the blanks is kept" {
   expect filled(`#1: \frac{[[a]]}{[[b]]} × π in [[[b]], [[a]]]`)
     == `#1: \frac{6}{-4} × π in [-4, 6]`
