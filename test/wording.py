@@ -19,15 +19,17 @@ UNITS = ["1", "x", "x^2", "y", "10^x", "1/x", "x + 1", "x-y", "-y", "(x + y)^2",
 # Other units are made up from these, as an author might type or paste them.
 STARTS = ["½", "⅔", r"\frac{1}{2}", r"\dfrac{2}{3}", "{10}^x", "{x + y}", "３"]
 FACTORS = ["x", "y", "x^2", "x⁻¹", "(x – y)", "|x - y|", "P(A|B)", "P(B)", "|0⟩", "|1⟩"]
+FACTORS += ["E[X]", "u[v[1]]", "f(x, y)", "a_{1,2}"]
 PLUSES = ["+", "＋", "±", r"\pm "]
 MINUSES = ["-", "−", "‐", "‑", "–", "—", "－", "∓", r"\mp "]
 SPACES = [" ", " ", "", "\u00a0", "\u2009", "\u200b"]
 
 # A sum of terms is checked by working it out with these, at which no two units are alike.
-UNKNOWNS = {"x": 7, "y": 1009, "p": 13, "q": 101, "k": 17, "l": 211}
+UNKNOWNS = dict(x=7, y=1009, p=13, q=101, k=17, l=211, e=19, u=23, f=29, z=31)
 
 # What a reader takes each of these for. A fraction is kept as one character, for now.
 READINGS = {"P(A|B)": "p", "P(B)": "q", "|0⟩": "k", "|1⟩": "l", "|x - y|": "(y - x)"}
+READINGS |= {"E[X]": "e", "u[v[1]]": "u", "f(x, y)": "f", "a_{1,2}": "z"}
 READINGS |= {r"\frac{1}{2}": "½", r"\dfrac{2}{3}": "⅔", "３": "3", "⁻¹": "^-1"}
 READINGS |= dict.fromkeys(PLUSES, "+") | dict.fromkeys(MINUSES, "-")
 READINGS |= dict.fromkeys([*SPACES, "{", "}"], "")  # Once it's typeset, these can't be seen.
