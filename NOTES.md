@@ -33,6 +33,7 @@
 - Brackets, signs and `not` can nest about 200 deep, and a decimal can be padded to 255 places.
 - If a chosen combination leaves a blank with no value, or a decimal would need rounding, that's a
   mistake in the template: it names the values, and no questions are printed.
+- A unit's brackets have to pair up, and a comma or a `]]` inside them is part of it.
 - In a sum of terms, a unit gets brackets if it has a sign that isn't in brackets or just after `^`,
   as in `2(x + 1)`. A sign is `+`, any dash, `\pm`, `\mp`, or a symbol such as `±` or `∪` that isn't
   part of a product. Bars count as brackets only at the unit's end or before `^`, and braces at its

@@ -1,5 +1,6 @@
-// The unit of a term is the author's own text, such as x^2. This module tells when it needs
-// brackets. A needless pair only looks untidy, but a missing one changes the value.
+// The unit of a term is the author's own text, such as x^2. This module reads one, and tells when
+// it needs brackets. A needless pair only looks untidy, but a missing one changes the value.
+import scan { Scanner }
 import unicode
 
 // Symbols beyond ASCII that can be part of a product. Any other may join two terms.
@@ -9,9 +10,27 @@ const latex_signs: List<Text> = ["pm", "mp"]
 const latex_fractions: List<Text> = ["frac", "dfrac", "tfrac", "cfrac", "sfrac", "nicefrac"]
 const letters = ascii_set_where(c => c.is_letter())
 
-// Pasted text may have a no-break space, or one with no width.
-pub fn trimmed(unit: Str) -> Str {
-  unicode.trim_where(unit, c => c.is_space() or unicode.is_default_ignorable(c))
+// Brackets of any kind make a pair, as they do in the interval (0, 1].
+table depth_change(c: Char) -> Int {
+  '(' or '[' or '{' => 1
+  ')' or ']' or '}' => -1
+  _                 => 0
+}
+
+// Reads up to the comma or the ]] that's outside the unit's own brackets.
+pub fn read(edit input: Scanner) -> Text {
+  start = input.offset()
+  var depth = 0
+  while depth > 0 or not (input.rest.starts_with(",") or input.rest.starts_with("]]")) {
+    depth += depth_change(input.peek() else break)
+    if depth < 0 { break }
+    _ = input.next()
+  }
+
+  if depth != 0 { fail input.error("a unit's brackets have to pair up") }
+
+  // Pasted text may have a no-break space, or one with no width.
+  unicode.trim_where(input.text_since(start), c => c.is_space() or unicode.is_default_ignorable(c))
 }
 
 // In LaTeX, the braces that open a group can't be seen.
@@ -26,19 +45,17 @@ fn is_sign(c: Char) -> Bool {
   unicode.category(c) is :dash_punctuation | :math_symbol and not factor_symbols.contains("{c}")
 }
 
-// Writes each pair of brackets as ( with nothing in it, and each sign as +, but not an exponent's.
+// Leaves out what follows each opening bracket, up to the end of its pair. Writes each sign as +,
+// unless it's an exponent's.
 fn outline(unit: Str) -> Text {
   var outer = "", depth = 0
   for (at, c) in unicode.char_indices(unit) {
-    if c is '(' | '[' | '{' {
-      if depth == 0 { outer.push('(') }
-      depth += 1
-    } else if c is ')' | ']' | '}' {
-      depth = max(depth - 1, 0)  // It may close a group that can't be seen.
-    } else if depth == 0 {
+    if depth == 0 {
       is_signed = is_sign(c) or starts_with_command(unit[at..], latex_signs)
       outer.push_char(if is_signed { '+' } else { c })
     }
+
+    depth = max(depth + depth_change(c), 0)  // A brace may close a group that can't be seen.
   }
 
   outer.replace("^+", "^")

@@ -76,7 +76,8 @@ fn read_blank(edit input: Scanner, variables: [Variable]) -> Blank {
 }
 
 fn read_terms(edit input: Scanner, coefficients: [Expr]) -> Blank {
-  written = input.eat_until_text("]]").split(',').map(unit => units.trimmed(unit))
+  var written: List<Text> = [units.read(edit input)]
+  while input.eat(",") { written.push(units.read(edit input)) }
   if written.size != coefficients.size or written.any(unit => unit.is_empty()) {
     fail input.error("expected a unit for each value, such as x, or 1 for a constant")
   }
