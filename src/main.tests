@@ -155,6 +155,16 @@ test "ten versions are picked, unless another count is asked for" with scenarios
   })
 }
 
+test "picks from a search that was cut short say so" with scenarios {
+  // Draws seldom hit such small numbers, and the search in order stops while a is 2.
+  expect_ending(
+    "a, b in 1..1000\nrequire a^2 + b^2 < 10\nquestion: [[a]] [[b]]\nanswer: [[a]]",
+    "in -n 3 --limit 5000",
+    0,
+    "exgen: 3 versions in 5,000 steps: as many as were asked for, but the work limit was reached, so they may favor earlier values (see --limit)\n",
+  )
+}
+
 test "fewer versions than were asked for" with scenarios {
   expect_ending(
     products,
