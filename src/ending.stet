@@ -20,6 +20,11 @@ pub spec fn Attempt.is_right_for(self, template: Template) -> Bool {
     and (@outcome.found.size == @wanted or @outcome.is_complete or @work.used == @work.limit)
 }
 
+// The run used every step, and didn't get to the end of the generator.
+pub spec fn Attempt.has_hit_limit(self) -> Bool {
+  @work.used == @work.limit and not @outcome.is_complete
+}
+
 spec fn counted(count: Int, noun: [u8]) -> [u8] {
   decimal_with_commas(count) + " " + noun + if count == 1 { "" } else { "s" }
 }
@@ -35,6 +40,10 @@ pub spec fn Attempt.is_told_truly(self, template: Template, code: Int, message: 
 
   made = counted(count, "version") + " in " + counted(@work.used, "step") + ": "
   match code {
+    0 if count == @wanted and @has_hit_limit() => message
+      == made
+        + "as many as were asked for, but the work limit was reached, "
+        + "so they may favor earlier values (see --limit)"
     0 if count == @wanted => message == made + "as many as were asked for"
     0 => misses_none and @wanted is none and count > 0 and message == made + "there are no others"
     3 if count == 0 => misses_none and message == made + "no combination satisfies the conditions"
@@ -42,9 +51,8 @@ pub spec fn Attempt.is_told_truly(self, template: Template, code: Int, message: 
       and @wanted is some(asked)
       and count < asked
       and message == made + "there are no others, so this is fewer than were asked for"
-    4 => @work.used == @work.limit
+    4 => @has_hit_limit()
       and count != @wanted
-      and not @outcome.is_complete
       and message == made + "the work limit was reached, so there may be more (see --limit)"
     else => false
   }

@@ -43,6 +43,11 @@ fn find(generator: Generator, options: Options) -> Attempt {
   claim result.work.used <= result.work.limit == options.limit
   claim if succeeds { result.work.used == search.steps_taken() }
 
+  // If the limit stopped a search, the ending says so, even where there are enough versions.
+  claim if succeeds {
+    every search.run(_, _) returned outcome { outcome.is_complete or result.has_hit_limit() }
+  }
+
   var work = Work.new(options.limit)
   wanted: Int? = if options.all { none } else { options.count else default_count }
   outcome = if wanted is some(count) {
