@@ -43,5 +43,6 @@
 - Versions differ in their variables. If two questions read alike, both are kept, with a note.
 - `--count` spends up to half of the limit on random draws. If those find too few, it runs the
   generator in order with the rest, and picks at random from what that finds. If the limit stops
-  that run after it has found enough, the command succeeds, and the picks favor the earlier values.
+  that run after it has found enough, the command succeeds, and says that the picks may favor
+  earlier values.
 - With `--plan`, a template needs no question or answer.

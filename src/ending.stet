@@ -58,8 +58,19 @@ pub spec fn Attempt.is_told_truly(self, template: Template, code: Int, message: 
   }
 }
 
-fn verdict(outcome: Run, wanted: Int?) -> (Exit, Str) {
-  if outcome.found.size == wanted { return (:success, "as many as were asked for") }
+fn verdict(attempt: Attempt) -> (Exit, Str) {
+  Attempt { wanted, outcome, work } = attempt
+  if outcome.found.size == wanted {
+    if outcome.is_complete or work.used < work.limit {
+      return (:success, "as many as were asked for")
+    }
+
+    return (
+      :success,
+      "as many as were asked for, but the work limit was reached, so they may favor earlier values (see --limit)",
+    )
+  }
+
   if not outcome.is_complete {
     return (:out_of_work, "the work limit was reached, so there may be more (see --limit)")
   }
@@ -78,6 +89,6 @@ pub fn Attempt.summary(self) -> (Exit, Text) {
   }
 
   made = "{@outcome.found.size.with_noun("version")} in {@work.used.with_noun("step")}"
-  (exit, reason) = verdict(@outcome, @wanted)
+  (exit, reason) = verdict(self)
   (exit, "{made}: {reason}")
 }

@@ -172,6 +172,11 @@ Run = collections.namedtuple("Run", "generator found steps ending")
 
 # An exit code, and the words that go with it.
 ENOUGH = (0, "as many as were asked for")
+LOPSIDED = (
+    0,
+    "as many as were asked for, but the work limit was reached, "
+    "so they may favor earlier values (see --limit)",
+)
 ALL_FOUND = (0, "there are no others")
 NONE_EXIST = (3, "no combination satisfies the conditions")
 TOO_FEW = (3, "there are no others, so this is fewer than were asked for")
@@ -199,7 +204,10 @@ def check_runs(valid, rng):
         picked = run("--count", count, "--limit", limit, "--seed", rng.randrange(100))
         assert len(picked.found) == len(set(picked.found) & set(valid)) <= count, (count, limit)
         assert picked.steps <= limit
-        if len(picked.found) == count:
+        if len(picked.found) == count and picked.steps == limit:
+            # Only a search that gave every version, with its very last step, needs no warning.
+            assert picked.ending == LOPSIDED or (picked.ending, count) == (ENOUGH, len(valid))
+        elif len(picked.found) == count:
             assert picked.ending == ENOUGH
         elif picked.ending == CUT_SHORT:
             assert picked.steps == limit < ample
