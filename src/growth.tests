@@ -1,5 +1,6 @@
 import scan
 import ./helpers { expr }
+import ./syntax
 
 // a, b and c are each from -3 to 3.
 fn refused(base: Str, exponent: Str) -> Refusal? {
@@ -21,4 +22,15 @@ test "a power that's too large, or may be a root, is refused" {
   expect refused("4", "0.5") == :fractional_exponent
   expect refused("4", "2^a") == :fractional_exponent
   expect expr("9^9^9") fails scan.ParseError { column: 2, .. }
+}
+
+test "an exponent is judged by its own values, and not by the numbers in it" {
+  text = each(
+    "1.035^(year - 2000)",
+    "1.02^(4 * (2015 - year))",
+    "900^abs(year - 2015)",
+    "2^min(100 * year, 5)",
+  )
+  var input = scan.new(text)
+  _ = syntax.read_expr(edit input, [Variable { name: "year", low: 2000, high: 2030 }])
 }
