@@ -1,4 +1,5 @@
 import scan
+import ./formula { Operator }
 import ./helpers { expr }
 import ./syntax
 
@@ -33,4 +34,40 @@ test "an exponent is judged by its own values, and not by the numbers in it" {
   )
   var input = scan.new(text)
   _ = syntax.read_expr(edit input, [Variable { name: "year", low: 2000, high: 2030 }])
+}
+
+type Joint = add | subtract | multiply | min | max
+
+// A variable with four values from `low`, less a number that's near them.
+data Offset { low: i16, gap: i8, is_absolute: Bool }
+
+fn Offset.expr(self, index: Size) -> Expr {
+  difference = Expr.binary(:subtract, :variable(index), :number(:small(Int(@low) + @gap)))
+  if @is_absolute { :abs(difference) } else { difference }
+}
+
+fn Joint.join(self, left: Expr, right: Expr) -> Expr {
+  :binary(Operator.from_name(@name) else panic("a joint is an operator"), left, right)
+}
+
+test "a power of ten is refused just if it can pass 10^10000" (
+  offsets: [Offset; 3],
+  inner: Joint,
+  outer: Joint,
+) {
+  variables =
+    offsets.map(offset => Variable { name: "n", low: offset.low, high: Int(offset.low) + 3 })
+  exponent = outer.join(inner.join(offsets[0].expr(0), offsets[1].expr(1)), offsets[2].expr(2))
+  var largest = 0
+  for choice in 0..64 {
+    values = [
+      variables[0].low + choice % 4,
+      variables[1].low + choice / 4 % 4,
+      variables[2].low + choice / 16,
+    ]
+    value = exponent.evaluate(values)?.top else panic("nothing divides")
+    largest = max(largest, value.abs().to_int() else panic("it's small"))
+  }
+
+  expect (refusal(expr("10"), exponent, variables) is not none) == (largest > 10_000)
 }
