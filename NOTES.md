@@ -29,7 +29,9 @@
 - A range can't be empty, and its ends fit in 64 bits. Other numbers can be of any size.
 - A power is refused if, going by the ranges alone, it may have more than 10,000 digits, or its
   exponent may have more than 15 digits or be a fraction. An exponent with a `/` or a decimal in it
-  counts as one that may be a fraction.
+  counts as one that may be a fraction. The digits are counted before a fraction is reduced. The
+  estimate can be too high for a base, or for an exponent that uses a variable twice or has `^`,
+  `mod`, `gcd` or `lcm` in it.
 - Brackets, signs and `not` can nest about 200 deep, and a decimal can be padded to 255 places.
 - If a chosen combination leaves a blank with no value, or a decimal would need rounding, that's a
   mistake in the template: it names the values, and no questions are printed.

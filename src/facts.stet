@@ -1,24 +1,90 @@
 // What can be told about an expression from the variables' ranges alone. Each answer errs on the
 // side of not knowing.
-import ./formula { Expr }
+import ./formula { Expr, Operator }
+import ./fraction { Ratio }
 import ./meaning { value }
 import ./variable { Variable, are_in_range }
 import ./whole { Whole }
 
 data Span { low: Whole, high: Whole }
 
-spec fn is_within(expr: Expr, values: [Int], span: Span) -> Bool {
-  value(expr, values) is some(ratio)
-    and ratio.bottom == 1
-    and span.low.value() <= ratio.top <= span.high.value()
+spec fn is_within(exact: Ratio?, span: Span) -> Bool {
+  exact is some(ratio) and ratio.bottom == 1 and span.has(ratio.top)
 }
 
-// Bounds a sum or a difference of whole numbers and variables, or a product of ones that aren't
-// negative.
+fn lesser(a: Whole, b: Whole) -> Whole {
+  claim result.value() == min(a.value(), b.value())
+
+  if a.minus(b).sign() <= 0 { a } else { b }
+}
+
+fn greater(a: Whole, b: Whole) -> Whole {
+  claim result.value() == max(a.value(), b.value())
+
+  if a.minus(b).sign() >= 0 { a } else { b }
+}
+
+spec fn Span.has(self, n: Int) -> Bool { @low.value() <= n <= @high.value() }
+
+fn Span.magnitude(self) -> Whole { greater(@low.abs(), @high.abs()) }
+
+proof fn scaling_keeps_between(low: Int, n: Int, high: Int, factor: Int) {
+  require low <= n <= high
+  claim min(low * factor, high * factor) <= n * factor <= max(low * factor, high * factor)
+}
+
+fn Span.times(self, other: Span) -> Span {
+  claim every x: Ratio {
+    every y: Ratio {
+      if is_within(x, self) and is_within(y, other) { is_within(x.times(y), result) }
+    }
+  } by {
+    if is_within(x, self) and is_within(y, other) {
+      scaling_keeps_between(other.low.value(), y.top, other.high.value(), x.top)
+      scaling_keeps_between(@low.value(), x.top, @high.value(), other.low.value())
+      scaling_keeps_between(@low.value(), x.top, @high.value(), other.high.value())
+    }
+  }
+
+  (p, q) = (@low.times(other.low), @low.times(other.high))
+  (r, s) = (@high.times(other.low), @high.times(other.high))
+  Span { low: lesser(lesser(p, q), lesser(r, s)), high: greater(greater(p, q), greater(r, s)) }
+}
+
+fn Span.abs(self) -> Span {
+  claim every n: Int {
+    if @has(n) { result.has(whole.magnitude(n)) }
+  }
+
+  Span { low: greater(greater(@low, @high.negated()), :small(0)), high: @magnitude() }
+}
+
+fn combined(operator: Operator, a: Span, b: Span) -> Span? {
+  claim every x: Ratio {
+    every y: Ratio {
+      if result is some(span) and is_within(x, a) and is_within(y, b) {
+        is_within(meaning.of_operator(operator, x, y), span)
+      }
+    }
+  } by {
+    cases operator
+  }
+
+  match operator {
+    :add => Span { low: a.low.plus(b.low), high: a.high.plus(b.high) }
+    :subtract => Span { low: a.low.minus(b.high), high: a.high.minus(b.low) }
+    :multiply => a.times(b)
+    :min => Span { low: lesser(a.low, b.low), high: lesser(a.high, b.high) }
+    :max => Span { low: greater(a.low, b.low), high: greater(a.high, b.high) }
+    else => none
+  }
+}
+
+// Bounds an expression that only has whole numbers, variables, +, -, *, abs, min and max.
 fn span_of(expr: Expr, variables: [Variable]) -> Span? {
   claim if result is some(span) {
     every values: List<Int> {
-      if are_in_range(variables, values) { is_within(expr, values, span) }
+      if are_in_range(variables, values) { is_within(value(expr, values), span) }
     }
   }
 
@@ -32,20 +98,15 @@ fn span_of(expr: Expr, variables: [Variable]) -> Span? {
       span = try span_of(inner, variables)
       Span { low: span.high.negated(), high: span.low.negated() }
     }
-    :abs(_) => none
-    :binary(operator, left, right) => {
-      (a, b) = (try span_of(left, variables), try span_of(right, variables))
-      match operator {
-        :add => Span { low: a.low.plus(b.low), high: a.high.plus(b.high) }
-        :subtract => Span { low: a.low.minus(b.high), high: a.high.minus(b.low) }
-        :multiply if a.low.sign() >= 0 and b.low.sign() >= 0 => Span {
-          low: a.low.times(b.low),
-          high: a.high.times(b.high),
-        }
-        else => none
-      }
-    }
+    :abs(inner) => (try span_of(inner, variables)).abs()
+    :binary(operator, left, right) =>
+      combined(operator, try span_of(left, variables), try span_of(right, variables))
   }
+}
+
+// The expression is never further from zero than this.
+pub fn largest_magnitude(expr: Expr, variables: [Variable]) -> Whole? {
+  (try span_of(expr, variables)).magnitude()
 }
 
 pub fn is_never_negative(expr: Expr, variables: [Variable]) -> Bool {

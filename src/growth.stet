@@ -34,10 +34,19 @@ fn digits(expr: Expr, variables: [Variable]) -> Digits {
         :divide => Digits { top: a.top + b.bottom, bottom: a.bottom + b.top }
         :min | :max | :gcd => Digits { top: max(a.top, b.top), bottom: max(a.bottom, b.bottom) }
         :mod => Digits { top: b.top }
-        :power => power_digits(a, F64(10).pow(b.top), facts.is_never_negative(right, variables))
+        :power => power_digits(
+          a,
+          F64(10).pow(exponent_digits(right, b, variables)),
+          facts.is_never_negative(right, variables),
+        )
       }
     }
   }
+}
+
+// `rough` takes a difference to be as large as a sum, which is far too much for 1.05^(year - 2000).
+fn exponent_digits(exponent: Expr, rough: Digits, variables: [Variable]) -> F64 {
+  facts.largest_magnitude(exponent, variables)?.log10() else rough.top
 }
 
 fn power_digits(base: Digits, exponent: F64, is_never_inverted: Bool) -> Digits {
@@ -58,7 +67,10 @@ pub table Refusal     | message: Str {
 pub fn refusal(base: Expr, exponent: Expr, variables: [Variable]) -> Refusal? {
   // A root would have no value, and the conditions on it would quietly fail.
   if not facts.is_always_whole(exponent, variables) { return :fractional_exponent }
-  if digits(exponent, variables).top > max_exponent_digits { return :long_exponent }
+  if exponent_digits(exponent, digits(exponent, variables), variables) > max_exponent_digits {
+    return :long_exponent
+  }
+
   power = digits(:binary(:power, base, exponent), variables)
   if max(power.top, power.bottom) > max_power_digits { :long_power } else { none }
 }
