@@ -50,3 +50,14 @@ expect_text err '1,000,000 versions'
 } > in
 expect_exit 0 "$PROGRAM" in --all
 expect_text err '9 versions in 1,818 steps'
+
+# Writes its first argument, and then the second many times.
+chain() {
+  printf '%s' "$1"
+  yes -- "$2" | head -n "$3" | tr -d '\n'
+}
+
+# A formula that's far too long is a mistake, and not a crash.
+printf "a in 1..2\nrequire %s > 0\n$wording" "$(chain a '+a' 300000)" > in
+expect_exit 1 "$PROGRAM" in --all
+expect_text err 'in:2:9: a formula can have at most 10,000 numbers and words'
