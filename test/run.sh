@@ -61,3 +61,24 @@ chain() {
 printf "a in 1..2\nrequire %s > 0\n$wording" "$(chain a '+a' 300000)" > in
 expect_exit 1 "$PROGRAM" in --all
 expect_text err 'in:2:9: a formula can have at most 10,000 numbers and words'
+
+# Runs a line with each kind of chain. The longest that's allowed has to work, and a longer one has
+# to be refused, well before the time is up.
+expect_chains() {
+  line=$1 first=$2 link=$3 words_in_link=$4
+  for case in "0 $((9990 / words_in_link))" "1 $((10001 / words_in_link + 1))" "1 1000000"; do
+    printf "a, x in 1..1\n$line\n$wording" "$(chain "$first" "$link" "${case#* }")" > in
+    expect_exit "${case% *}" timeout 100 "$PROGRAM" in --all
+  done
+}
+
+expect_chains 'require %s = x' a '*a' 1
+expect_chains 'require %s = x' a '/a' 1
+expect_chains 'require %s = x' a ' mod 7' 2
+expect_chains 'require max(%s) = x' a ',a' 1
+expect_chains 'require (%s)^2 > 0' a '+a' 1
+expect_chains 'require %s' a '<=a' 1
+expect_chains 'require %s' 'a = 1' ' and a = 1' 3
+expect_chains 'require %s' 'a = 1' ' or a = 1' 3
+expect_chains 'answer: [[%s]]' a '-a' 1
+expect_chains 'answer: [[1, %s: terms x, 1]]' a '+a' 1
