@@ -33,6 +33,7 @@
   estimate can be too high for a base, or for an exponent that uses a variable twice or has `^`,
   `mod`, `gcd` or `lcm` in it.
 - Brackets, signs and `not` can nest about 200 deep, and a decimal can be padded to 255 places.
+- A `require` line or a blank can have at most 10,000 numbers and words.
 - If a chosen combination leaves a blank with no value, or a decimal would need rounding, that's a
   mistake in the template: it names the values, and no questions are printed.
 - A unit's brackets have to pair up, and a comma or a `]]` inside them is part of it.

@@ -18,11 +18,36 @@ pub const reserved_words: List<Text> = [
 type Phrase = number(Expr) | truth(Condition)
 
 pub fn read_expr(edit input: Scanner, variables: [Variable]) -> Expr {
-  as_expr(read_sum(edit input, variables), input)
+  check_length(edit input)
+  read_operand(edit input, variables)
 }
 
 pub fn read_condition(edit input: Scanner, variables: [Variable]) -> Condition {
+  check_length(edit input)
   as_condition(read_or(edit input, variables), input)
+}
+
+// Each link of a + a + … makes the tree deeper, without any brackets for `max_depth` to count. The
+// stack holds a tree of this size, and solving it takes seconds at most.
+const max_formula_words = 10_000
+
+const word_bytes = ascii_set_where(c => name_bytes.has(c) or c == '.')
+const formula_ends = ascii_set("#:]")
+
+fn check_length(edit input: Scanner) {
+  _ = input.skip_to_token()
+  var formula = scan.new(input.rest), count = 0
+  while formula.peek_byte() is some(next) and not formula_ends.has(next) {
+    if formula.eat_while(word_bytes).is_empty() { _ = formula.next() } else { count += 1 }
+  }
+
+  if count > max_formula_words {
+    fail input.error("a formula can have at most 10,000 numbers and words")
+  }
+}
+
+fn read_operand(edit input: Scanner, variables: [Variable]) -> Expr {
+  as_expr(read_sum(edit input, variables), input)
 }
 
 fn as_expr(take phrase: Phrase, input: Scanner) -> Expr {
@@ -106,14 +131,14 @@ fn read_comparison(edit input: Scanner, variables: [Variable]) -> Phrase {
   first = read_sum(edit input, variables)
   relation = eat_relation(edit input) else return first
   left = as_expr(first, input)
-  var links: List<Link> = [Link { relation, right: read_expr(edit input, variables) }]
+  var links: List<Link> = [Link { relation, right: read_operand(edit input, variables) }]
   while eat_relation(edit input) is some(next) {
     // An author who writes `a != b != c` is likely to mean that a differs from c too.
     if relation == :unequal or next == :unequal {
       fail input.error("!= can't be part of a chain: compare each pair, and join them by `and`")
     }
 
-    links.push(Link { relation: next, right: read_expr(edit input, variables) })
+    links.push(Link { relation: next, right: read_operand(edit input, variables) })
   }
 
   :truth(chain_of(left, links))
@@ -234,7 +259,7 @@ fn literal(text: Str) -> Whole {
 
 fn read_argument(edit input: Scanner, variables: [Variable]) -> Expr {
   input.expect_token("(")
-  argument = read_expr(edit input, variables)
+  argument = read_operand(edit input, variables)
   input.expect_token(")")
   argument
 }
@@ -242,10 +267,10 @@ fn read_argument(edit input: Scanner, variables: [Variable]) -> Expr {
 // Reads two or more arguments, and combines them from the left.
 fn read_arguments(edit input: Scanner, variables: [Variable], operator: Operator) -> Expr {
   input.expect_token("(")
-  var combined = read_expr(edit input, variables)
+  var combined = read_operand(edit input, variables)
   input.expect_token(",")
   loop {
-    combined = :binary(operator, combined, read_expr(edit input, variables))
+    combined = :binary(operator, combined, read_operand(edit input, variables))
     if not input.eat_token(",") { break }
   }
 
