@@ -29,3 +29,8 @@ test "a mistake has a line and a column" {
   expect mistake("a = 3").starts_with("1:3: expected `in` and a range")
   expect mistake("require " + "-".repeat(500)) == "1:1: this line is nested too deeply"
 }
+
+test "a condition after a lone carriage return isn't taken for part of a comment" {
+  expect mistake("a in 1..9\n# Not too small\rrequire a > 5")
+    == "2:16: this kind of line break can't be read: use LF or CR LF"
+}
