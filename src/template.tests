@@ -34,3 +34,15 @@ test "a condition after a lone carriage return isn't taken for part of a comment
   expect mistake("a in 1..9\n# Not too small\rrequire a > 5")
     == "2:16: this kind of line break can't be read: use LF or CR LF"
 }
+
+test "a condition on a line of its own is kept, or the template is refused" {
+  before =
+    each("", "# note", "b in 1..2 # note", "require a > 1 # note", "question: Q", "answer: A")
+  line_break = each("\n", "\r\n", "\r", "\u{b}", "\u{c}", "\u{85}", "\u{2028}", "\u{2029}")
+  template = parse("a in 1..9\n{before}{line_break}require a > 5") catch _ {
+    expect not line_break.ends_with("\n")
+    return
+  }
+
+  expect template.requirements.last()?.condition == condition("a > 5")
+}
