@@ -25,6 +25,7 @@
 - `0^0` is 1, `gcd(0, 0)` is 0, `gcd` and `lcm` are never negative, and `a mod b` has the sign of b.
 - `-a^2` is `-(a^2)`, `a^b^c` is `a^(b^c)`, `mod` binds as `*` does, and `and` binds tighter than `or`.
 - `!=` can't be part of a chain, since `a != b != c` wouldn't keep a and c apart.
+- A line ends with LF or CR LF. Any other line break in the middle of one is a mistake.
 - A name is ASCII letters, digits and underscores, and starts with a letter. Case matters.
 - A range can't be empty, and its ends fit in 64 bits. Other numbers can be of any size.
 - A power is refused if, going by the ranges alone, it may have more than 10,000 digits, or its

@@ -70,6 +70,7 @@ fn Template.read_line(edit self, content: Str, line: Int) {
     }
   }
 
+  check_is_one_line(content)
   var input = scan.new(content, scan.Comments { line: "#" })
   if input.skip_to_token() is none { return }
   if input.eat_keyword("require", syntax.name_bytes) {
@@ -85,6 +86,20 @@ fn Template.read_line(edit self, content: Str, line: Int) {
   }
 
   if input.skip_to_token() is not none { fail input.error("expected the end of the line") }
+}
+
+fn is_line_break(c: Char) -> Bool {
+  c is '\r' | '\u{b}' | '\u{c}' | '\u{85}' | '\u{2028}' | '\u{2029}'
+}
+
+// An editor may start a new line at these, but a comment or wording would swallow what follows.
+fn check_is_one_line(content: Str) {
+  var input = scan.new(content)
+  _ = input.skip_to_token()
+  _ = input.eat_chars_while(c => not is_line_break(c))
+  if not input.rest.chars.all(c => c.is_space()) {
+    fail input.error("this kind of line break can't be read: use LF or CR LF")
+  }
 }
 
 // The sides of an `and` are kept apart, so that each can be solved or tested as early as it can.
