@@ -59,10 +59,12 @@ fn find(generator: Generator, options: Options) -> Attempt {
   Attempt { wanted, outcome, work }
 }
 
-// After the generator, standard output has just the questions and answers for what was found.
-spec fn has_printed(exercise: Template, attempt: Attempt) -> Bool {
-  any listing.text(_) returned plan {
-    worksheet.page(exercise, attempt.outcome.found) is some(page)
+// Standard output has the generator that ran, and then just the questions and answers that it
+// found.
+spec fn has_printed(generator: Generator, exercise: Template, attempt: Attempt) -> Bool {
+  any listing.text(listed) returned plan {
+    identical(listed, generator)
+      and worksheet.page(exercise, attempt.outcome.found) is some(page)
       and io.printed() == "Generator\n\n" + plan.bytes + page
   }
 }
@@ -79,14 +81,19 @@ fn run(options: Options) -> u8 {
   claim never uses formula.Condition.decide except [search.take_step]
   claim never uses candidates.calculate except [search.take_step]
 
-  // Unless the template is refused first, what's printed is a right run of the one that was read.
+  // A template that was read is only turned away for having no question or no answer. Otherwise
+  // what's printed is a right run of it.
   claim if succeeds and not options.plan {
-    (result == 1 and not find called) or any template.parse(_) returned exercise {
-      any find(_, asked) returned attempt {
-        identical(asked, options)
-          and attempt.is_right_for(exercise)
-          and has_printed(exercise, attempt)
-          and has_told(exercise, attempt, result)
+    any template.parse(_) returned exercise {
+      if exercise.question.is_empty() or exercise.answer.is_empty() {
+        result == 1 and not find called
+      } else {
+        any find(generator, asked) returned attempt {
+          identical(asked, options)
+            and attempt.is_right_for(exercise)
+            and has_printed(generator, exercise, attempt)
+            and has_told(exercise, attempt, result)
+        }
       }
     }
   }
@@ -119,6 +126,9 @@ fn run(options: Options) -> u8 {
 }
 
 fn main() -> u8 {
+  // The command doesn't succeed without a run, unless it's only asked for help.
+  claim run called or cli.report called
+
   // A failure is never passed off as the end of a run.
   claim every run(_) returned code { result == code }
   claim if run failed _ { result == 1 or result == 2 }
