@@ -1,7 +1,7 @@
 import ./helpers
 
 fn value(text: Str) -> Fraction {
-  helpers.expr(text).evaluate([]) else panic("it has no value")
+  helpers.expr(text).evaluate([0, 0, 0]) else panic("it has no value")
 }
 
 fn quadratic(a: Str, b: Str, c: Str) -> Text {
