@@ -9,6 +9,16 @@
 - It doesn't say what the work limit counts. Here it counts the generator's steps: each value that
   a loop tries, each calculation and each test. A calculation's one step covers its checks and the
   first value that it gives.
+- Should `mod` work on fractions? Here it has no value, so `require a / 4 mod 0.5 = 0` ends with "no
+  combination satisfies the conditions". It could instead give the exact remainder, or be refused.
+- Should `--count` fail if the limit cut its search short, but it has enough versions? Here it warns
+  and exits with 0. It could exit with 4.
+- Which markup is the wording in? Here it's taken as plain text, with the few LaTeX forms that are
+  named below. A sum that's hidden in other markup or in words, as in the unit `\mathbf{a + b}` or
+  `x plus 1`, needs the author's own brackets. Every unit with markup could get them instead.
+- Should there be a limit on a template's size? Here there's one on each formula alone. Planning
+  takes about a second for 1,000 variables, and eight times as long for twice as many. A million
+  conditions overflow the stack, and 64,000 blanks on one line take about a second to read.
 
 ## Rules that must always hold
 1. Every version satisfies all of my ranges and conditions, in exact arithmetic: nothing is rounded

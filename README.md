@@ -67,7 +67,7 @@ versions that were found are still printed. All of them are held in memory, at 2
 
 | Code | Meaning |
 |-|-|
-| 0 | You got the versions that you asked for. |
+| 0 | You got the versions that you asked for. The message says if the limit narrowed the choice. |
 | 1 | The template has a mistake. |
 | 2 | An option is wrong, the file can't be read, or the output can't be written. |
 | 3 | There are no valid combinations, or fewer than you asked for. |
@@ -87,8 +87,9 @@ declare `r`, and `require r^2 = n`.
 
 A **condition** compares expressions by `= != < <= > >=`, perhaps in a chain such as `0 < a < b`, or
 is `whole(EXPRESSION)`. Join conditions by `and`, `or` and `not`. An equation can usually be solved
-for a variable that it's linear in, even one in a denominator. Any condition that isn't solved is
-tested, which is slower and finds the same combinations.
+for a variable that it's linear in, even one in a denominator. It can't if it has an exponent that
+may be negative, or `abs`, `min` or `max` of a fraction. Any condition that isn't solved is tested,
+which is slower and finds the same combinations.
 
 A **blank** in the wording shows any expression:
 
@@ -118,13 +119,15 @@ don't say that a run can't crash or run out of memory.
   leaves the remainder that has the divisor's sign (src/divisors.stet).
 
 **Questions and answers.** src/reading.stet defines what a written number or sum means.
+- Without `--plan`, a template that was read is run, unless it has no question or no answer.
 - When a generator is run and the exit code is 0, 3 or 4, it's followed by just the questions and
   answers for what it found. The two with the same number come from the same combination.
 - A plain or a bracketed blank reads back as its exact value, in lowest terms.
 - A decimal reads back as its exact value, with the places that you asked for. It's only refused if
   it has no value or would have to be rounded.
 - A sum of terms shows each term that isn't zero, with its exact coefficient and its own unit. The
-  proof takes a unit to be one factor. Bracketing one that isn't, such as `x + 1`, is only tested.
+  proof takes a unit to be one factor, and only knows the digits 0 to 9. Reading a unit, and
+  bracketing one such as `x + 1` or `½x`, are only tested.
 
 **The limit and the ending.**
 - Each test, calculation and further value of a loop is counted, and the count never passes the
@@ -133,6 +136,8 @@ don't say that a run can't crash or run out of memory.
   valid combination is missing. Any other run that falls short of what you asked for ends with 4,
   says that the limit was reached, and has used every step. The exceptions are a blank that can't be
   filled and output that can't be written, which end the run with 1 or 2 instead.
+- If the limit stopped the search that `--count` picks from, the message says so, even with exit
+  code 0.
 - The message gives the true numbers of versions and steps. Its proof stops where it's handed over
   to be put on standard error.
 
@@ -144,10 +149,12 @@ don't say that a run can't crash or run out of memory.
 - Reading the options, and a template's text: its ranges, names, operators, precedence and blanks,
   and which digits make up a number. test/reference.py compares random templates with brute force,
   and writes them with chains and few brackets.
-- That the printed generator is the one that runs, with its checks for a zero divisor and a
+- That the printed generator's text says what it does, with its checks for a zero divisor and a
   remainder. test/reference.py runs it as a program, counts its steps, and checks that `--limit`
   stops at the same place.
 - That the wording is read as it was written, and that blanks look tidy, with no `1x` or needless
-  zeros. test/wording.py reads back random wording of several lines, in every style.
+  zeros. test/wording.py reads back random wording of several lines, in every style, with units
+  that are made up at random.
 - That the plan is a quick one, and that each test runs as early as it can.
-- That random picks vary, that an enormous power is refused, and the messages for mistakes.
+- That random picks vary, that an enormous power or formula is refused and a small one isn't, and
+  the messages for mistakes.
