@@ -87,7 +87,6 @@ pub proof fn lcm_is_least(a: Int, b: Int, multiple: Int) {
   divides_scaled_gcd(a, b, multiple, a * b)
   times = cofactor(a * b, gcd(a, b) * multiple)
   prove gcd(a, b) * multiple == gcd(a, b) * (lcm(a, b) * times)
-  prove multiple == lcm(a, b) * times
 }
 
 // `a mod b` differs from a by a multiple of b, and lies from 0 up to b, or down to it.

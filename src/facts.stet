@@ -40,6 +40,7 @@ fn Span.times(self, other: Span) -> Span {
     }
   } by {
     if is_within(x, self) and is_within(y, other) {
+      // The product lies between x times each end of the other span, and those between corners.
       scaling_keeps_between(other.low.value(), y.top, other.high.value(), x.top)
       scaling_keeps_between(@low.value(), x.top, @high.value(), other.low.value())
       scaling_keeps_between(@low.value(), x.top, @high.value(), other.high.value())
@@ -66,8 +67,6 @@ fn combined(operator: Operator, a: Span, b: Span) -> Span? {
         is_within(meaning.of_operator(operator, x, y), span)
       }
     }
-  } by {
-    cases operator
   }
 
   match operator {

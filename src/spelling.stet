@@ -195,8 +195,6 @@ proof fn bracketed_ends(size: Ratio, rest: [u8]) {
   if size.to_whole() is some(n) {
     prove top * size.bottom == n * bottom * size.bottom
     divides_multiple(bottom, n, top)
-  } else {
-    prove every c in plain(size) { c != ')' }
   }
 }
 
@@ -275,7 +273,6 @@ proof fn point_reads(scaled: Int, places: Int) {
     before = digits[..digits.size - places]
     after = digits[digits.size - places..]
     prove text == before + "." + after and before + after == digits
-    prove reading.are_digits(before) and reading.are_digits(after)
     prove text.cut('/').1 is none
   }
 }
