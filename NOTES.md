@@ -33,7 +33,8 @@
 - `gcd`, `lcm` and `mod` of a fraction have no value, and nor do `a mod 0` and a negative power of
   zero. A condition treats these as it does a division by zero.
 - `0^0` is 1, `gcd(0, 0)` is 0, `gcd` and `lcm` are never negative, and `a mod b` has the sign of b.
-- `-a^2` is `-(a^2)`, `a^b^c` is `a^(b^c)`, `mod` binds as `*` does, and `and` binds tighter than `or`.
+- `-a^2` is `-(a^2)`, `a^b^c` is `a^(b^c)`, `mod` binds as `*` does, and `and` binds tighter than
+  `or`.
 - `!=` can't be part of a chain, since `a != b != c` wouldn't keep a and c apart.
 - A line ends with LF or CR LF. Any other line break in the middle of one is a mistake.
 - A name is ASCII letters, digits and underscores, and starts with a letter. Case matters.
@@ -52,8 +53,8 @@
   as in `2(x + 1)`. A sign is `+`, any dash, `\pm`, `\mp`, or a symbol such as `±` or `∪` that isn't
   part of a product. Bars count as brackets only at the unit's end or before `^`, and braces at its
   start don't count, since LaTeX doesn't show them.
-- A unit that starts with a digit, a point or a fraction such as `½` or `\frac` gets brackets after a
-  number, as in `2(10^x)`. Spaces of any kind around a unit are dropped.
+- A unit that starts with a digit, a point or a fraction such as `½` or `\frac` gets brackets after
+  a number, as in `2(10^x)`. Spaces of any kind around a unit are dropped.
 - Versions differ in their variables. If two questions read alike, both are kept, with a note.
 - `--count` spends up to half of the limit on random draws. If those find too few, it runs the
   generator in order with the rest, and picks at random from what that finds. If the limit stops
