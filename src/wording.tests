@@ -34,6 +34,17 @@ test "a sum is bracketed however its sign is written" {
   expect filled("[[a: terms {unit}]]") == "6({unit})"
 }
 
+test "a sum in LaTeX markup is bracketed" {
+  expect filled(`[[2: terms \mathbf{a + b}]]`) == `2(\mathbf{a + b})`
+  expect filled(`[[-1, 3: terms \mathbf{a + b}, \sqrt[3]{x + 1}]]`)
+    == `-(\mathbf{a + b}) + 3\sqrt[3]{x + 1}`
+  expect filled(`[[1: terms \color{red}{x - 1}]]`) == `(\color{red}{x - 1})`
+  expect filled(`[[2, 2, 2, 2: terms \mathrm{e^{-x}}, x_{n+1}, \mathbf{f(x + 1)}, \{a + b\}]]`)
+    == `2\mathrm{e^{-x}} + 2x_{n+1} + 2\mathbf{f(x + 1)} + 2\{a + b\}`
+  expect filled(`[[-1, 2: terms \frac{x + 1}{x - 1}, \frac{x + 1}{x - 1}]]`)
+    == `-\frac{x + 1}{x - 1} + 2(\frac{x + 1}{x - 1})`
+}
+
 test "a coefficient and a fraction don't make a mixed number" {
   unit = each("½x", `\frac{1}{2}x`, `\tfrac12`, `{10}^x`)
   expect filled("[[a: terms {unit}]]") == "6({unit})"
