@@ -13,9 +13,6 @@
   combination satisfies the conditions". It could instead give the exact remainder, or be refused.
 - Should `--count` fail if the limit cut its search short, but it has enough versions? Here it warns
   and exits with 0. It could exit with 4.
-- Which markup is the wording in? Here it's taken as plain text, with the few LaTeX forms that are
-  named below. A sum that's hidden in other markup or in words, as in the unit `\mathbf{a + b}` or
-  `x plus 1`, needs the author's own brackets. Every unit with markup could get them instead.
 - Should there be a limit on a template's size? Here there's one on each formula alone. Planning
   takes about a second for 1,000 variables, and eight times as long for twice as many. A million
   conditions overflow the stack, and 64,000 blanks on one line take about a second to read.
@@ -51,8 +48,10 @@
 - A unit's brackets have to pair up, and a comma or a `]]` inside them is part of it.
 - In a sum of terms, a unit gets brackets if it has a sign that isn't in brackets or just after `^`,
   as in `2(x + 1)`. A sign is `+`, any dash, `\pm`, `\mp`, or a symbol such as `±` or `∪` that isn't
-  part of a product. Bars count as brackets only at the unit's end or before `^`, and braces at its
-  start don't count, since LaTeX doesn't show them.
+  part of a product. Bars count as brackets only at the unit's end or before `^`.
+- Braces count as brackets only if they're written `\{ \}`, come straight after `^` or `_`, or hold
+  an argument of `\sqrt`, `\frac`, `\dfrac`, `\tfrac`, `\cfrac`, `\sfrac` or `\nicefrac`. Any others
+  hide nothing, even if that gives a needless pair, as in `2(\overline{a + b})`.
 - A unit that starts with a digit, a point or a fraction such as `½` or `\frac` gets brackets after
   a number, as in `2(10^x)`. Spaces of any kind around a unit are dropped.
 - Versions differ in their variables. If two questions read alike, both are kept, with a note.

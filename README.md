@@ -100,6 +100,10 @@ A **blank** in the wording shows any expression:
 | `[[a / b: decimal]]`, `[[a / b: decimal 3]]` | `-0.75`, `-0.750`. It never rounds. |
 | `[[2, -1, 0: terms x^2, x, 1]]` | `2x^2 - x`, with no `1x`, `0x` or `+ -` |
 
+Wording is plain text or LaTeX. A unit that's a sum gets brackets, as in `2(x + 1)` or
+`2(\mathbf{a + b})`. Write your own around a sum in words or in other markup, such as `x plus 1`,
+and around a unit whose leading digit is inside a command, such as `\mathbf{2a}`.
+
 NOTES.md has the finer rules.
 
 ## What's proved, and what's tested
@@ -154,7 +158,7 @@ don't say that a run can't crash or run out of memory.
   stops at the same place.
 - That the wording is read as it was written, and that blanks look tidy, with no `1x` or needless
   zeros. test/wording.py reads back random wording of several lines, in every style, with units
-  that are made up at random.
+  that are made up at random. src/units.tests does the same for brackets around nested LaTeX.
 - That the plan is a quick one, and that each test runs as early as it can.
 - That random picks vary, that an enormous power or formula is refused and a small one isn't, and
   the messages for mistakes.
