@@ -111,6 +111,26 @@ test "a mistake in the template" with scenarios {
   )
 }
 
+fn expect_refused(text: Str, message: Str) {
+  with_template("{text}\nquestion: [[x1]]\nanswer: [[x1]]", () => {
+    expect run_command(each("in --all", "in --plan"))
+      == CommandResult { exit_code: 1, stderr: "exgen: in:{message}\n" }
+  })
+}
+
+test "one variable too many" with scenarios {
+  names = List.filled_by(1000, i => "x{i + 1}").join(", ")
+  expect_refused("{names} in 1..1\ny in 1..1", "2:1: a template can have at most 1,000 variables")
+}
+
+test "one condition too many" with scenarios {
+  chain = "require x1" + "=x1".repeat(5000)
+  expect_refused(
+    "x1 in 1..2\n{chain}\n{chain}\nrequire x1 = 1",
+    "4:9: a template can have at most 10,000 conditions",
+  )
+}
+
 test "a template with no answer" with scenarios {
   expect_ending(
     "a in 1..2\nquestion: [[a]]",

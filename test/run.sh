@@ -82,3 +82,12 @@ expect_chains 'require %s' 'a = 1' ' and a = 1' 3
 expect_chains 'require %s' 'a = 1' ' or a = 1' 3
 expect_chains 'answer: [[%s]]' a '-a' 1
 expect_chains 'answer: [[1, %s: terms x, 1]]' a '+a' 1
+
+# A template that's far too large is a mistake, and not a crash or a long wait.
+{ echo 'a in 1..2'; yes 'require a > 0' | head -n 1000000; printf "$wording"; } > in
+expect_exit 1 "$PROGRAM" in --all
+expect_text err 'in:10002:9: a template can have at most 10,000 conditions'
+
+{ seq -f 'x%.0f in 1..1' 4000; echo 'a in 1..1'; printf "$wording"; } > in
+expect_exit 1 "$PROGRAM" in --all
+expect_text err 'in:1001:1: a template can have at most 1,000 variables'
