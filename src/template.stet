@@ -44,6 +44,9 @@ pub fn parse(text: Str) -> Template {
     }
   }
 
+  // The planner's time and the generator's depth grow with these.
+  claim if succeeds { result.variables.size <= 1000 and result.requirements.size <= 10_000 }
+
   var template = Template {}
   for index, content in text.trim_prefix("\u{feff}").lines() {
     invariant every values: List<Int> {

@@ -1,0 +1,57 @@
+#!/usr/bin/env python3
+"""Runs the built program on templates of many shapes that have 1,000 variables and 10,000
+conditions. Each has to run in good time, and be refused with one more of either."""
+import os
+import random
+import subprocess
+
+NAMES = [f"x{i}" for i in range(1000)]
+rng = random.Random(1)
+
+
+def some(count, joint):
+    return joint.join(rng.choices(NAMES, k=count))
+
+
+# Each shape is the `require` lines for 10,000 conditions, which hold when every variable is 1.
+SHAPES = {
+    "all under the last loop": ["x999 > 0"] * 10_000,
+    "chains": [some(101, " <= ") for _ in range(100)],
+    "ands": [" and ".join(f"0 < {some(2, ' < 1 + ')}" for _ in range(5)) for _ in range(1000)],
+    "unsplit": [f"{some(3, ' <= ')} or not ({some(2, ' < ')} and x0 = 1)" for _ in range(10_000)],
+    "equations with a hub": [f"x0 * {some(1, '')} = x999" for _ in range(10_000)],
+    "long equations": [f"{some(30, ' + ')} = 30" for _ in range(10_000)],
+    "every variable at once": [f"{' + '.join(NAMES)} = 1000"] * 20 + ["x0 > 0"] * 9980,
+    "the deepest formula last": ["x0 > 0"] * 9999 + [f"{some(9998, ' * ')} * x999 > 0"],
+}
+
+
+def run(lines, *options):
+    with open("limits", "w") as file:
+        file.write("\n".join([*lines, "question: [[x0]]", "answer: [[x999]]"]))
+    command = [os.environ["PROGRAM"], "limits", *options]
+    return subprocess.run(command, capture_output=True, text=True, timeout=60)
+
+
+def expect_refused(lines, column, limit):
+    message = f"exgen: limits:{len(lines)}:{column}: a template can have at most {limit}\n"
+    for option in "--all", "--plan":
+        done = run(lines, option)
+        assert (done.returncode, done.stdout, done.stderr) == (1, "", message), done.stderr
+
+
+for shape, conditions in SHAPES.items():
+    print(shape, flush=True)
+    lines = [f"{name} in 1..1" for name in NAMES] + [f"require {text}" for text in conditions]
+    done = run(lines, "--all")
+    assert done.returncode == 0, done.stderr
+    assert done.stdout.endswith("\nQuestions\n\n1. 1\n\nAnswer key\n\n1. 1\n")
+    expect_refused([*lines, "y in 1..1"], 1, "1,000 variables")
+    expect_refused([*lines, "require x0 > 0"], 9, "10,000 conditions")
+
+# The limit is passed partway through a line, and the rest of it costs nothing.
+names = ", ".join(NAMES)
+more = "".join(f", y{i}" for i in range(1_000_000))
+expect_refused([f"{names}{more} in 1..1"], len(names) + 3, "1,000 variables")
+lines = [f"{names} in 1..1", *["require x0 > 0"] * 9999, "require 0 < x0 < 2"]
+expect_refused(lines, 9, "10,000 conditions")
