@@ -13,9 +13,6 @@
   combination satisfies the conditions". It could instead give the exact remainder, or be refused.
 - Should `--count` fail if the limit cut its search short, but it has enough versions? Here it warns
   and exits with 0. It could exit with 4.
-- Should there be a limit on a template's size? Here there's one on each formula alone. Planning
-  takes about a second for 1,000 variables, and eight times as long for twice as many. A million
-  conditions overflow the stack, and 64,000 blanks on one line take about a second to read.
 
 ## Rules that must always hold
 1. Every version satisfies all of my ranges and conditions, in exact arithmetic: nothing is rounded
@@ -43,6 +40,8 @@
   `mod`, `gcd` or `lcm` in it.
 - Brackets, signs and `not` can nest about 200 deep, and a decimal can be padded to 255 places.
 - A `require` line or a blank can have at most 10,000 numbers and words.
+- A chain or an `and` that's inside an `or` or a `not` isn't split, so it adds nothing to the count
+  of conditions.
 - If a chosen combination leaves a blank with no value, or a decimal would need rounding, that's a
   mistake in the template: it names the values, and no questions are printed.
 - A unit's brackets have to pair up, and a comma or a `]]` inside them is part of it.

@@ -81,6 +81,9 @@ versions that were found are still printed. All of them are held in memory, at 2
 | `question: TEXT`, `answer: TEXT` | The wording. Repeat one for more lines. |
 | `# …` | A comment, anywhere but in the wording. |
 
+A template can have at most 1,000 variables and 10,000 conditions. A chain or an `and` counts as the
+conditions that it's split into. One more of either is a mistake, also with `--plan`.
+
 An **expression** has whole numbers, exact decimals such as `0.25`, variables, `+ - * / ^ mod`,
 brackets, and `abs`, `gcd`, `lcm`, `min` and `max`. `/` gives an exact fraction. There are no roots:
 declare `r`, and `require r^2 = n`.

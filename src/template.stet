@@ -7,6 +7,9 @@ import ./syntax
 import ./variable { Variable, are_in_range }
 import ./wording { Wording }
 
+const max_variables = 1000
+const max_conditions = 10_000
+
 pub data Requirement { condition: Condition, line: Int }
 
 pub data Template {
@@ -45,7 +48,9 @@ pub fn parse(text: Str) -> Template {
   }
 
   // The planner's time and the generator's depth grow with these.
-  claim if succeeds { result.variables.size <= 1000 and result.requirements.size <= 10_000 }
+  claim if succeeds {
+    result.variables.size <= 1000 and result.requirements.size <= 10_000
+  }
 
   var template = Template {}
   for index, content in text.trim_prefix("\u{feff}").lines() {
@@ -77,7 +82,12 @@ fn Template.read_line(edit self, content: Str, line: Int) {
   var input = scan.new(content, scan.Comments { line: "#" })
   if input.skip_to_token() is none { return }
   if input.eat_keyword("require", syntax.name_bytes) {
+    _ = input.skip_to_token()
+    start = input.offset()
     @add_requirement(syntax.read_condition(edit input, @variables), line)
+    if @requirements.size > max_conditions {
+      fail input.error_at(start, "a template can have at most 10,000 conditions")
+    }
   } else if input.eat_keyword("question", syntax.name_bytes) {
     input.expect_token(":")
     @question.read_line(edit input, line, @variables)
@@ -155,6 +165,10 @@ fn Template.read_new_name(self, edit input: Scanner, on_this_line: [Text]) -> Te
   if syntax.reserved_words.has(name) { fail input.error_at(start, "{name} is a reserved word") }
   if on_this_line.has(name) or @variables.any(variable => variable.name == name) {
     fail input.error_at(start, "{name} is already declared")
+  }
+
+  if @variables.size + on_this_line.size >= max_variables {
+    fail input.error_at(start, "a template can have at most 1,000 variables")
   }
 
   name
