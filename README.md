@@ -63,7 +63,8 @@ There `let x be each of …` is a loop over all the steps that follow.
 | `--plan` | Print the generator, and don't run it. |
 
 A line on standard error says how the run ended, and so does the exit code. With 3 or 4, the
-versions that were found are still printed. All of them are held in memory, at 200 bytes or more each.
+versions that were found are still printed. All of them are held in memory, at 200 bytes or more
+each, and 8 for each variable.
 
 | Code | Meaning |
 |-|-|
@@ -82,7 +83,8 @@ versions that were found are still printed. All of them are held in memory, at 2
 | `# …` | A comment, anywhere but in the wording. |
 
 A template can have at most 1,000 variables and 10,000 conditions. A chain or an `and` counts as the
-conditions that it's split into. One more of either is a mistake, also with `--plan`.
+conditions that it's split into. One more of either is a mistake, also with `--plan`. At both
+limits, planning takes a few seconds, and longer if the conditions fill megabytes.
 
 An **expression** has whole numbers, exact decimals such as `0.25`, variables, `+ - * / ^ mod`,
 brackets, and `abs`, `gcd`, `lcm`, `min` and `max`. `/` gives an exact fraction. There are no roots:
@@ -116,6 +118,7 @@ don't say that a run can't crash or run out of memory.
 ### Proved
 **Conditions.** src/meaning.stet defines what one means.
 - Splitting a chain or an `and` drops, adds and changes no condition.
+- A template that was read has at most 1,000 variables and 10,000 conditions.
 - A number's digits give its exact value, with or without a point.
 - Every combination is within your ranges and satisfies all of your conditions, in exact arithmetic.
 - No combination is returned twice, and a complete run finds every valid one. That holds whichever
@@ -163,5 +166,7 @@ don't say that a run can't crash or run out of memory.
   zeros. test/wording.py reads back random wording of several lines, in every style, with units
   that are made up at random. src/units.tests does the same for brackets around nested LaTeX.
 - That the plan is a quick one, and that each test runs as early as it can.
+- That a template at both limits runs in good time, and that a larger one is told which line passed
+  the limit. test/limits.py tries many shapes.
 - That random picks vary, that an enormous power or formula is refused and a small one isn't, and
   the messages for mistakes.

@@ -115,3 +115,30 @@ pub fn Condition.mentions(self, variable: Size) -> Bool {
     :both(left, right) | :either(left, right) => left.mentions(variable) or right.mentions(variable)
   }
 }
+
+pub fn Expr.mentions_only(self, is_known: [Bool]) -> Bool {
+  claim result == every variable in 0..is_known.size {
+    if meaning.expr_reads(self, variable) { is_known[variable] }
+  }
+
+  match self {
+    :number(_) => true
+    :variable(index) => is_known[index]
+    :negative(inner) | :abs(inner) => inner.mentions_only(is_known)
+    :binary(_, left, right) => left.mentions_only(is_known) and right.mentions_only(is_known)
+  }
+}
+
+pub fn Condition.mentions_only(self, is_known: [Bool]) -> Bool {
+  claim result == every variable in 0..is_known.size {
+    if meaning.condition_reads(self, variable) { is_known[variable] }
+  }
+
+  match self {
+    :compare(_, left, right) => left.mentions_only(is_known) and right.mentions_only(is_known)
+    :is_whole(expr) => expr.mentions_only(is_known)
+    :opposite(inner) => inner.mentions_only(is_known)
+    :both(left, right) | :either(left, right) =>
+      left.mentions_only(is_known) and right.mentions_only(is_known)
+  }
+}

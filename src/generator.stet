@@ -89,28 +89,13 @@ type Draft { template: Template, steps: List<Step>, is_known: List<Bool>, is_pla
     }
   }
 
-fn reads_only_known(step: Step, is_known: [Bool]) -> Bool {
-  claim result == every variable in 0..is_known.size {
-    if step.reads(variable) { is_known[variable] }
-  }
-
-  is_known.size.all_below(
-    variable => is_known[variable] or not match step {
-      :each(_) => false
-      :calculate(_, solution, _) =>
-        solution.divisor.mentions(variable) or solution.dividend.mentions(variable)
-      :test(requirement) => requirement.condition.mentions(variable)
-    }
-  )
-}
-
 fn Draft.test_if_ready(edit self, index: Size) {
   claim @template == old @template
 
   if @is_placed[index] { return }
-  step = Step.test(@template.requirements[index])
-  if not reads_only_known(step, @is_known) { return }
-  @steps.push(step)
+  requirement = @template.requirements[index]
+  if not requirement.condition.mentions_only(@is_known) { return }
+  @steps.push(:test(requirement))
   @is_placed[index] = true
 }
 
@@ -137,9 +122,12 @@ fn Draft.add_calculation(edit self, variable: Size, equation: Size) {
     panic("the planner chose an equation that can't be solved")
   }
 
-  step = Step.calculate(variable, solution, requirement.line)
-  if not reads_only_known(step, @is_known) { panic("the planner chose an equation too early") }
-  @steps.push(step)
+  if not solution.divisor.mentions_only(@is_known)
+      or not solution.dividend.mentions_only(@is_known) {
+    panic("the planner chose an equation too early")
+  }
+
+  @steps.push(:calculate(variable, solution, requirement.line))
   @is_known[variable] = true
   if solution.replaces_equation { @is_placed[equation] = true }
 }

@@ -17,8 +17,16 @@ const plans_to_try = 250_000
 // How a condition can give a variable. A divisor that may be zero may need a loop after all.
 type Solvability = unsolvable | may_need_loop | direct
 
-// What the planner needs to know about a requirement that mentions some variable.
-data Mention { requirement: Size, others: List<Size>, pass_rate: F64, solvability: Solvability }
+// What the planner knows about a requirement. Solving a long equation for each of its variables
+// would be slow, so it's only solved for one that some plan sets last.
+data Outline {
+  mentioned: List<Size>,
+  pass_rate: F64,
+  solvabilities: Map<Size, Solvability> = Map(),
+}
+
+// What a requirement can do for the last of its variables to be set.
+data Mention { requirement: Size, pass_rate: F64, solvability: Solvability }
 
 // The first few variables of an order. `reach` estimates how many combinations of them pass their
 // tests, and `steps` what it takes to find those.
@@ -38,34 +46,47 @@ fn solvability(condition: Condition, variable: Size, variables: [Variable]) -> S
   if facts.is_never_zero(solution.divisor, variables) { :direct } else { :may_need_loop }
 }
 
-fn mentions_by_variable(template: Template) -> List<List<Mention>> {
-  variables = template.variables
-  var mentions = List.filled(variables.size, List<Mention>())
-  for index, requirement in template.requirements {
-    condition = requirement.condition
-    var mentioned = List<Size>(), widest = 1.0
-    for position, variable in variables {
-      if not condition.mentions(position) { continue }
-      mentioned.push(position)
-      widest = max(widest, variable.value_count())
-    }
-
-    for variable in mentioned {
-      mentions[variable].push(Mention {
-        requirement: index,
-        others: mentioned.filter(other => other != variable),
-        pass_rate: pass_rate(condition, widest),
-        solvability: solvability(condition, variable, variables),
-      })
-    }
+fn outline_of(condition: Condition, variables: [Variable]) -> Outline {
+  var mentioned = List<Size>(), widest = 1.0
+  for position, variable in variables {
+    if not condition.mentions(position) { continue }
+    mentioned.push(position)
+    widest = max(widest, variable.value_count())
   }
 
-  mentions
+  Outline { mentioned, pass_rate: pass_rate(condition, widest) }
+}
+
+// Returns none unless just one of these variables isn't known.
+fn only_unknown(variables: [Size], is_known: [Bool]) -> Size? {
+  at = try variables.find_where(variable => not is_known[variable])
+  if variables[at + 1..].all(variable => is_known[variable]) { variables[at] } else { none }
+}
+
+// For each variable, the requirements that are waiting for it alone.
+fn Plan.ready_by_variable(
+  self,
+  template: Template,
+  edit outlines: [Outline],
+) -> List<List<Mention>> {
+  var ready = List.filled(template.variables.size, List<Mention>())
+  for index, edit outline in outlines {
+    variable = only_unknown(outline.mentioned, @is_known) else continue
+    ready[variable].push(Mention {
+      requirement: index,
+      pass_rate: outline.pass_rate,
+      solvability: outline.solvabilities.get_or_insert_by(
+        variable,
+        () => solvability(template.requirements[index].condition, variable, template.variables),
+      ),
+    })
+  }
+
+  ready
 }
 
 // Sets one more variable: from an equation if one is ready, and otherwise by a loop.
-fn Plan.followed_by(self, variable: Size, count: F64, mentions: [Mention]) -> Plan {
-  ready = mentions.filter(mention => mention.others.all(other => @is_known[other]))
+fn Plan.followed_by(self, variable: Size, count: F64, ready: [Mention]) -> Plan {
   source = ready.first_where(mention => mention.solvability == :direct)
     else ready.first_where(mention => mention.solvability == :may_need_loop)
 
@@ -89,16 +110,18 @@ fn Plan.followed_by(self, variable: Size, count: F64, mentions: [Mention]) -> Pl
 // Grows the plans a variable at a time, and keeps the cheapest way to reach each set of variables.
 fn choose_order(template: Template) -> List<Choice> {
   count = template.variables.size
-  mentions = mentions_by_variable(template)
+  var outlines =
+    template.requirements.map(requirement => outline_of(requirement.condition, template.variables))
   var plans: List<Plan> = [
     Plan { order: [], is_known: List.filled(count, false), reach: 1.0, steps: 0.0 },
   ]
   for _ in 0..count {
     var cheapest = Map<List<Bool>, Plan>()
     for plan in plans {
+      ready = plan.ready_by_variable(template, edit outlines)
       for index, variable in template.variables {
         if plan.is_known[index] { continue }
-        next = plan.followed_by(index, variable.value_count(), mentions[index])
+        next = plan.followed_by(index, variable.value_count(), ready[index])
         if cheapest.get(next.is_known) is some(rival) and rival.steps <= next.steps { continue }
         cheapest[next.is_known] = next
       }

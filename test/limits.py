@@ -4,6 +4,8 @@ conditions. Each has to run in good time, and be refused with one more of either
 import os
 import random
 import subprocess
+import tempfile
+from concurrent.futures import ThreadPoolExecutor
 
 NAMES = [f"x{i}" for i in range(1000)]
 rng = random.Random(1)
@@ -27,10 +29,11 @@ SHAPES = {
 
 
 def run(lines, *options):
-    with open("limits", "w") as file:
+    folder = tempfile.mkdtemp(dir=".")
+    with open(f"{folder}/limits", "w") as file:
         file.write("\n".join([*lines, "question: [[x0]]", "answer: [[x999]]"]))
     command = [os.environ["PROGRAM"], "limits", *options]
-    return subprocess.run(command, capture_output=True, text=True, timeout=60)
+    return subprocess.run(command, cwd=folder, capture_output=True, text=True, timeout=100)
 
 
 def expect_refused(lines, column, limit):
@@ -40,14 +43,17 @@ def expect_refused(lines, column, limit):
         assert (done.returncode, done.stdout, done.stderr) == (1, "", message), done.stderr
 
 
-for shape, conditions in SHAPES.items():
-    print(shape, flush=True)
-    lines = [f"{name} in 1..1" for name in NAMES] + [f"require {text}" for text in conditions]
+def check_shape(shape):
+    lines = [f"{name} in 1..1" for name in NAMES] + [f"require {text}" for text in SHAPES[shape]]
     done = run(lines, "--all")
-    assert done.returncode == 0, done.stderr
-    assert done.stdout.endswith("\nQuestions\n\n1. 1\n\nAnswer key\n\n1. 1\n")
+    assert done.returncode == 0, (shape, done.stderr)
+    assert done.stdout.endswith("\nQuestions\n\n1. 1\n\nAnswer key\n\n1. 1\n"), shape
     expect_refused([*lines, "y in 1..1"], 1, "1,000 variables")
     expect_refused([*lines, "require x0 > 0"], 9, "10,000 conditions")
+
+
+with ThreadPoolExecutor(3) as pool:
+    list(pool.map(check_shape, SHAPES))
 
 # The limit is passed partway through a line, and the rest of it costs nothing.
 names = ", ".join(NAMES)
