@@ -158,6 +158,45 @@ test "questions that read alike" with scenarios {
   )
 }
 
+// What's printed after the generator, by a run that succeeds.
+fn expect_sheet(text: Str, questions: [Text], answers: [Text]) {
+  with_template(text, () => {
+    ended = run_command("in --all")
+    expect ended.exit_code == 0
+    expect ended.stdout.cut_text("\nQuestions\n\n").1
+      == "{questions.join("\n")}\n\nAnswer key\n\n{answers.join("\n")}\n"
+  })
+}
+
+test "prices in steps of five cents" with scenarios {
+  text = """
+    p in 100..112
+    require p / 100 mod 0.05 = 0
+    question: $[[p / 100: decimal 2]]
+    answer: [[p / 5]]
+    """
+  expect_sheet(text, ["1. $1.00", "2. $1.05", "3. $1.10"], ["1. 20", "2. 21", "3. 22"])
+}
+
+test "the remainder of a fraction has the divisor's sign" with scenarios {
+  expect_sheet(
+    "a in -2..2\nquestion: [[a / 3 mod 0.25]]\nanswer: [[a / 3 mod (-1 / 4)]]",
+    ["1. 1/12", "2. 1/6", "3. 0", "4. 1/12", "5. 1/6"],
+    ["1. -1/6", "2. -1/12", "3. 0", "4. -1/6", "5. -1/12"],
+  )
+}
+
+test "a remainder by zero has no value, and nor does the gcd of a fraction" with scenarios {
+  text = """
+    a in 0..8
+    require 1.5 mod (a / 2) != 0
+    require gcd(a / 2, 6) != 3
+    question: [[a]]
+    answer: [[1.5 mod (a / 2): decimal]]
+    """
+  expect_sheet(text, ["1. 2", "2. 4", "3. 8"], ["1. 0.5", "2. 1.5", "3. 1.5"])
+}
+
 test "a missing file" with scenarios {
   expect_ending("", "x", 2, "exgen: \"x\": no such file or folder\n")
 }
