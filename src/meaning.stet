@@ -47,6 +47,17 @@ spec fn is_related(relation: Relation, a: Ratio, b: Ratio) -> Bool {
   }
 }
 
+// `a mod b` is a, less b times the greatest whole number that isn't above a / b.
+pub proof fn mod_is_exact_remainder(a: Ratio, b: Ratio, floor: Int) {
+  require a.bottom != 0, b.bottom != 0
+  claim (of_operator(:mod, a, b) is none) == (b.top == 0)
+  claim if a.over(b) is some(quotient)
+      and is_related(:at_most, ratio_of(floor), quotient)
+      and is_related(:less, quotient, ratio_of(floor + 1)) {
+    of_operator(:mod, a, b) is some(rest) and rest.equals(a.minus(b.times(ratio_of(floor))))
+  }
+}
+
 // A condition is true, false or neither, as in Kleene's logic.
 pub spec fn truth(condition: Condition, values: [Int]) -> Bool? {
   match condition {

@@ -35,7 +35,7 @@ OPERATORS = {
     "*": lambda x, y: x * y,
     "/": lambda x, y: x / y,
     "^": lambda x, y: x ** whole(y),
-    "mod": lambda x, y: Fraction(whole(x) % whole(y)),
+    "mod": lambda x, y: x - y * math.floor(x / y),
 }
 FUNCTIONS = {
     "gcd": lambda x, y: Fraction(math.gcd(whole(x), whole(y))),
@@ -70,10 +70,13 @@ def random_expr(rng, depth):
 
 # A chain's operands are its expressions and the relations between them.
 def random_condition(rng, depth):
-    simple = ["="] * 9 + ["chain"] * 3 + [*RELATIONS, "whole"]
+    simple = ["="] * 9 + ["chain"] * 3 + [*RELATIONS, "whole", "remainder", "remainder"]
     kind = rng.choice(simple + ["not", "and", "or"] * 2 * depth)
     if kind == "whole":
         return (kind, random_expr(rng, 2))
+    if kind == "remainder":  # An equation with a mod of fractions, which can often be solved.
+        left, right, rest = (("/", random_expr(rng, 1), random_expr(rng, 0)) for _ in range(3))
+        return ("=", ("mod", left, right), rest)
     if kind == "chain":
         operands = [random_expr(rng, 1)]
         for _ in range(rng.randint(2, 4)):
