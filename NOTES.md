@@ -9,8 +9,6 @@
 - It doesn't say what the work limit counts. Here it counts the generator's steps: each value that
   a loop tries, each calculation and each test. A calculation's one step covers its checks and the
   first value that it gives.
-- Should `mod` work on fractions? Here it has no value, so `require a / 4 mod 0.5 = 0` ends with "no
-  combination satisfies the conditions". It could instead give the exact remainder, or be refused.
 - Should `--count` fail if the limit cut its search short, but it has enough versions? Here it warns
   and exits with 0. It could exit with 4.
 
@@ -24,9 +22,9 @@
 6. An answer in the key belongs to the question with the same number, and shows its exact value.
 
 ## Other rules
-- `gcd`, `lcm` and `mod` of a fraction have no value, and nor do `a mod 0` and a negative power of
-  zero. A condition treats these as it does a division by zero.
-- `0^0` is 1, `gcd(0, 0)` is 0, `gcd` and `lcm` are never negative, and `a mod b` has the sign of b.
+- `gcd` and `lcm` of a fraction have no value, and nor do `a mod 0` and a negative power of zero. A
+  condition treats these as it does a division by zero.
+- `0^0` is 1, `gcd(0, 0)` is 0, and `gcd` and `lcm` are never negative.
 - `-a^2` is `-(a^2)`, `a^b^c` is `a^(b^c)`, `mod` binds as `*` does, and `and` binds tighter than
   `or`.
 - `!=` can't be part of a chain, since `a != b != c` wouldn't keep a and c apart.
@@ -35,9 +33,9 @@
 - A range can't be empty, and its ends fit in 64 bits. Other numbers can be of any size.
 - A power is refused if, going by the ranges alone, it may have more than 10,000 digits, or its
   exponent may have more than 15 digits or be a fraction. An exponent with a `/` or a decimal in it
-  counts as one that may be a fraction. The digits are counted before a fraction is reduced. The
-  estimate can be too high for a base, or for an exponent that uses a variable twice or has `^`,
-  `mod`, `gcd` or `lcm` in it.
+  counts as one that may be a fraction, also inside a `mod`. The digits are counted before a
+  fraction is reduced. The estimate can be too high for a base, or for an exponent that uses a
+  variable twice or has `^`, `mod`, `gcd` or `lcm` in it.
 - Brackets, signs and `not` can nest about 200 deep, and a decimal can be padded to 255 places.
 - A `require` line or a blank can have at most 10,000 numbers and words.
 - A chain or an `and` that's inside an `or` or a `not` isn't split, so it adds nothing to the count

@@ -87,8 +87,9 @@ conditions that it's split into. One more of either is a mistake, also with `--p
 limits, planning takes a few seconds, and longer if the conditions fill megabytes.
 
 An **expression** has whole numbers, exact decimals such as `0.25`, variables, `+ - * / ^ mod`,
-brackets, and `abs`, `gcd`, `lcm`, `min` and `max`. `/` gives an exact fraction. There are no roots:
-declare `r`, and `require r^2 = n`.
+brackets, and `abs`, `gcd`, `lcm`, `min` and `max`. `/` gives an exact fraction. `a mod b` is the
+exact remainder of any two numbers, with the sign of b, so `-1/3 mod 0.25` is 1/6. There are no
+roots: declare `r`, and `require r^2 = n`.
 
 A **condition** compares expressions by `= != < <= > >=`, perhaps in a chain such as `0 < a < b`, or
 is `whole(EXPRESSION)`. Join conditions by `and`, `or` and `not`. An equation can usually be solved
@@ -125,8 +126,10 @@ don't say that a run can't crash or run out of memory.
   order the planner chooses.
 - A calculation gives just the values in the variable's range that solve its rearranged equation.
   So a remainder gives none, and a zero divisor gives all or none.
-- `gcd` is the greatest number that divides both, `lcm` is their least common multiple, and `mod`
-  leaves the remainder that has the divisor's sign (src/divisors.stet).
+- `gcd` is the greatest number that divides both, and `lcm` is their least common multiple
+  (src/divisors.stet).
+- For any two numbers, `a mod b` is a, less b times the greatest whole number that isn't above
+  a / b. It has no value just if b is 0.
 
 **Questions and answers.** src/reading.stet defines what a written number or sum means.
 - Without `--plan`, a template that was read is run, unless it has no question or no answer.

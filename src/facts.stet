@@ -132,11 +132,11 @@ pub fn is_always_whole(expr: Expr, variables: [Variable]) -> Bool {
     :number(_) | :variable(_) => true
     :negative(inner) | :abs(inner) => is_always_whole(inner, variables)
     :binary(operator, left, right) => match operator {
-      :add | :subtract | :multiply | :min | :max =>
+      :add | :subtract | :multiply | :mod | :min | :max =>
         is_always_whole(left, variables) and is_always_whole(right, variables)
       :divide => false
       :power => is_always_whole(left, variables) and is_never_negative(right, variables)
-      :mod | :gcd | :lcm => true
+      :gcd | :lcm => true
     }
   }
 }
@@ -159,9 +159,8 @@ pub fn always_has_value(expr: Expr, variables: [Variable]) -> Bool {
 
       match operator {
         :add | :subtract | :multiply | :min | :max => true
-        :divide => is_never_zero(right, variables)
+        :divide | :mod => is_never_zero(right, variables)
         :power => is_never_negative(right, variables)
-        :mod => is_always_whole(left, variables) and is_never_zero(right, variables)
         :gcd | :lcm => is_always_whole(left, variables) and is_always_whole(right, variables)
       }
     }

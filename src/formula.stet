@@ -49,7 +49,7 @@ fn apply(operator: Operator, a: Fraction, b: Fraction) -> Fraction? {
     :power => a.raised_to(try b.to_whole())
     :min => if a.minus(b).sign() <= 0 { a } else { b }
     :max => if a.minus(b).sign() >= 0 { a } else { b }
-    :mod => fraction.of(try (try a.to_whole()).modulo(try b.to_whole()))
+    :mod => a.modulo(b)
     :gcd => fraction.of((try a.to_whole()).gcd(try b.to_whole()))
     :lcm => fraction.of((try a.to_whole()).lcm(try b.to_whole()))
   }

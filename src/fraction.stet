@@ -26,6 +26,12 @@ pub spec fn Ratio.over(self, other: Ratio) -> Ratio? {
   Ratio { top: @top * other.bottom, bottom: @bottom * other.top }
 }
 
+// Over a common denominator, this is the remainder of the numerators.
+pub spec fn Ratio.modulo(self, other: Ratio) -> Ratio? {
+  top = try whole.modulo(@top * other.bottom, other.top * @bottom)
+  Ratio { top, bottom: @bottom * other.bottom }
+}
+
 pub spec fn Ratio.negated(self) -> Ratio { Ratio { top: -@top, bottom: @bottom } }
 
 pub spec fn Ratio.sign(self) -> Int {
@@ -126,6 +132,14 @@ pub fn Fraction.over(self, other: Fraction) -> Fraction? {
 
   if other.top.equals(0) { return none }
   Fraction { top: @top.times(other.bottom), bottom: @bottom.times(other.top) }
+}
+
+// Returns none if `other` is zero.
+pub fn Fraction.modulo(self, other: Fraction) -> Fraction? {
+  claim is_exactly(result, @ratio().modulo(other.ratio()))
+
+  top = try @top.times(other.bottom).modulo(other.top.times(@bottom))
+  Fraction { top, bottom: @bottom.times(other.bottom) }
 }
 
 pub fn Fraction.negated(self) -> Fraction {

@@ -25,6 +25,13 @@ test "a power that's too large, or may be a root, is refused" {
   expect expr("9^9^9") fails scan.ParseError { column: 2, .. }
 }
 
+test "a remainder is a fraction if either side may be" {
+  expect refused("4", "a mod 3") is none
+  expect refused("4", each("a / 2 mod 3", "a mod 1.5", "2^a mod 3")) == :fractional_exponent
+  expect refused("a mod 2", "30000") is none
+  expect refused(each("a / 10^100 mod 1", "a mod (3 / 10^100)"), "101") == :long_power
+}
+
 test "an exponent is judged by its own values, and not by the numbers in it" {
   text = each(
     "1.035^(year - 2000)",

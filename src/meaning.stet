@@ -13,7 +13,7 @@ pub spec fn of_operator(operator: Operator, a: Ratio, b: Ratio) -> Ratio? {
     :power => a.raised_to(try b.to_whole())
     :min => if a.minus(b).sign() <= 0 { a } else { b }
     :max => if a.minus(b).sign() >= 0 { a } else { b }
-    :mod => ratio_of(try whole.modulo(try a.to_whole(), try b.to_whole()))
+    :mod => a.modulo(b)
     :gcd => ratio_of(whole.gcd(magnitude(try a.to_whole()), magnitude(try b.to_whole())))
     :lcm => ratio_of(whole.lcm(magnitude(try a.to_whole()), magnitude(try b.to_whole())))
   }

@@ -80,6 +80,10 @@ fn clear_fractions(expr: Expr, variables: [Variable]) -> Cleared? {
     }
     :multiply => Cleared { top: product(a.top, b.top), bottom: product(a.bottom, b.bottom) }
     :divide => Cleared { top: product(a.top, b.bottom), bottom: product(a.bottom, b.top) }
+    :mod => Cleared {
+      top: :binary(:mod, product(a.top, b.bottom), product(b.top, a.bottom)),
+      bottom: product(a.bottom, b.bottom),
+    }
     :power if facts.is_never_negative(right, variables) => Cleared {
       top: :binary(:power, a.top, right),
       bottom: :binary(:power, a.bottom, right),

@@ -20,6 +20,14 @@ test "fractions are multiplied out, and tested again if a denominator may be zer
   expect solved_for_a("b / a = c") == solution("c", "b", replaces_equation: false)
 }
 
+test "a remainder of fractions is multiplied out too" {
+  expect solved_for_a("a = b mod 3") == solution("1", "b mod 3")
+  expect solved_for_a("a = b / 2 mod 3") == solution("2", "b mod 6")
+  expect solved_for_a("a = b mod (c / 2)")
+    == solution("2", "(2 * b) mod c", replaces_equation: false)
+  expect solved_for_a("a / 2 mod 3 = b") is none
+}
+
 test "other conditions aren't solved" {
   unsolved = [
     "a * a = b", "a^2 = b", "abs(a) = b", "a + b = a + c", "b = c", "a < b", "a = 1 or a = 2",

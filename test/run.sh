@@ -75,6 +75,7 @@ expect_chains() {
 expect_chains 'require %s = x' a '*a' 1
 expect_chains 'require %s = x' a '/a' 1
 expect_chains 'require %s = x' a ' mod 7' 2
+expect_chains 'require %s = x' a ' mod 1.5' 2
 expect_chains 'require max(%s) = x' a ',a' 1
 expect_chains 'require (%s)^2 > 0' a '+a' 1
 expect_chains 'require %s' a '<=a' 1
