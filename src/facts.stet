@@ -121,7 +121,10 @@ pub spec fn has_no_denominator(expr: Expr, values: [Int]) -> Bool {
 }
 
 // Returns true if the expression is a whole number whenever it has a value.
-pub fn is_always_whole(expr: Expr, variables: [Variable]) -> Bool {
+//
+// Inside a `mod` it looks harder at exponents, so that x = 7^(n mod 4) mod 10 is solved. Doing that
+// everywhere would be right too, but would change which versions an author's seed picks.
+pub fn is_always_whole(expr: Expr, variables: [Variable], is_in_mod: Bool = false) -> Bool {
   claim if result {
     every values: List<Int> {
       if are_in_range(variables, values) { has_no_denominator(expr, values) }
@@ -130,14 +133,41 @@ pub fn is_always_whole(expr: Expr, variables: [Variable]) -> Bool {
 
   match expr {
     :number(_) | :variable(_) => true
-    :negative(inner) | :abs(inner) => is_always_whole(inner, variables)
+    :negative(inner) | :abs(inner) => is_always_whole(inner, variables, is_in_mod)
     :binary(operator, left, right) => match operator {
-      :add | :subtract | :multiply | :mod | :min | :max =>
-        is_always_whole(left, variables) and is_always_whole(right, variables)
+      :add | :subtract | :multiply | :min | :max =>
+        is_always_whole(left, variables, is_in_mod) and is_always_whole(right, variables, is_in_mod)
       :divide => false
-      :power => is_always_whole(left, variables) and is_never_negative(right, variables)
+      :power => is_always_whole(left, variables, is_in_mod)
+        and (is_never_negative(right, variables)
+          or (is_in_mod and is_always_natural(right, variables)))
+      :mod => is_always_whole(left, variables, is_in_mod: true)
+        and is_always_whole(right, variables, is_in_mod: true)
       :gcd | :lcm => true
     }
+  }
+}
+
+// Returns true if the expression is one of 0, 1, 2 and so on whenever it has a value.
+fn is_always_natural(expr: Expr, variables: [Variable]) -> Bool {
+  claim if result {
+    every values: List<Int> {
+      if are_in_range(variables, values) and value(expr, values) is some(ratio) {
+        ratio.bottom == 1 and ratio.top >= 0
+      }
+    }
+  }
+
+  if is_never_negative(expr, variables) { return true }
+  if expr is :abs(inner) { return is_always_whole(inner, variables, is_in_mod: true) }
+  :binary(operator, left, right) = expr else return false
+  match operator {
+    :add | :multiply | :power | :min | :max =>
+      is_always_natural(left, variables) and is_always_natural(right, variables)
+    :subtract | :divide => false
+    :mod =>
+      is_always_whole(left, variables, is_in_mod: true) and is_always_natural(right, variables)
+    :gcd | :lcm => true
   }
 }
 

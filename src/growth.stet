@@ -33,6 +33,7 @@ fn digits(expr: Expr, variables: [Variable]) -> Digits {
         :multiply | :lcm => Digits { top: a.top + b.top, bottom: a.bottom + b.bottom }
         :divide => Digits { top: a.top + b.bottom, bottom: a.bottom + b.top }
         :min | :max | :gcd => Digits { top: max(a.top, b.top), bottom: max(a.bottom, b.bottom) }
+        :mod if facts.is_always_whole(expr, variables) => Digits { top: b.top }
         :mod => Digits { top: b.top + a.bottom, bottom: a.bottom + b.bottom }
         :power => power_digits(
           a,

@@ -26,7 +26,7 @@ test "a power that's too large, or may be a root, is refused" {
 }
 
 test "a remainder is a fraction if either side may be" {
-  expect refused("4", "a mod 3") is none
+  expect refused("4", each("a mod 3", "9^(a mod 9) mod 5")) is none
   expect refused("4", each("a / 2 mod 3", "a mod 1.5", "2^a mod 3")) == :fractional_exponent
   expect refused("a mod 2", "30000") is none
   expect refused(each("a / 10^100 mod 1", "a mod (3 / 10^100)"), "101") == :long_power

@@ -28,6 +28,18 @@ test "a remainder of fractions is multiplied out too" {
   expect solved_for_a("a / 2 mod 3 = b") is none
 }
 
+test "a remainder of a whole power is solved as it stands" {
+  remainder = each(
+    "7^(b mod 4) mod 10",
+    "(2^2^abs(b) + 1) mod 7",
+    "c mod 3^gcd(b, c)",
+    "2^(abs(b^2) + 2 * lcm(b, c)) mod 5",
+  )
+
+  expect solved_for_a("a = {remainder}") == solution("1", remainder, replaces_equation: false)
+  expect solved_for_a("a = 7^(b mod -4) mod 10") is none
+}
+
 test "other conditions aren't solved" {
   unsolved = [
     "a * a = b", "a^2 = b", "abs(a) = b", "a + b = a + c", "b = c", "a < b", "a = 1 or a = 2",

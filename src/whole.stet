@@ -131,6 +131,7 @@ pub fn Whole.without_factor(self, factor: Whole) -> Whole {
 pub spec fn power(base: Int, exponent: Int) -> Int {
   claim base == 0 or result != 0
   claim base != 1 or result == 1
+  claim base < 0 or result >= 0
 
   if exponent <= 0 { 1 } else { base * power(base, exponent - 1) }
 }
@@ -155,6 +156,7 @@ pub fn Whole.raised_to(self, exponent: Whole) -> Whole {
 // greatest number that divides both.
 pub spec fn gcd(a: Int, b: Int) -> Int {
   decreases b
+  claim a < 0 or result >= 0
 
   if a < 0 or b <= 0 { a } else { gcd(b, a % b) }
 }
