@@ -214,13 +214,41 @@ test "ten versions are picked, unless another count is asked for" with scenarios
   })
 }
 
-test "picks from a search that was cut short say so" with scenarios {
+test "picks from a search that was cut short say so, and exit with 4" with scenarios {
   // Draws seldom hit such small numbers, and the search in order stops while a is 2.
   expect_ending(
     "a, b in 1..1000\nrequire a^2 + b^2 < 10\nquestion: [[a]] [[b]]\nanswer: [[a]]",
     "in -n 3 --limit 5000",
-    0,
+    4,
     "exgen: 3 versions in 5,000 steps: as many as were asked for, but the work limit was reached, so they may favor earlier values (see --limit)\n",
+  )
+}
+
+test "a narrowed choice is still printed" with scenarios {
+  with_template("a in 1..1000000\nrequire 1 mod a = 0\nquestion: [[a]]\nanswer: [[1 / a]]", () => {
+    (narrowed, finished) = (run_command("in -n 1 --limit 100"), run_command("in -n 1"))
+    expect narrowed.exit_code == 4 and narrowed.stderr.contains("may favor earlier values")
+    expect finished.exit_code == 0 and narrowed.stdout == finished.stdout
+    expect narrowed.stdout.ends_with("\nQuestions\n\n1. 1\n\nAnswer key\n\n1. 1\n")
+  })
+}
+
+test "draws that find enough with the very last step succeed" with scenarios {
+  expect_ending(
+    "a, b in 1..9\nquestion: [[a]] [[b]]\nanswer: [[a]]",
+    "in -n 1 --limit 2",
+    0,
+    "exgen: 1 version in 2 steps: as many as were asked for\n",
+  )
+}
+
+test "a search that finishes with the very last step succeeds" with scenarios {
+  // The draws take 200 steps and miss, and the search takes 200 and finds two.
+  expect_ending(
+    "a in 1..100\nrequire a < 3\nquestion: [[a]]\nanswer: [[a]]",
+    "in -n 1 --limit 400 --seed 7",
+    0,
+    "exgen: 1 version in 400 steps: as many as were asked for\n",
   )
 }
 
