@@ -81,6 +81,11 @@ fn run(options: Options) -> u8 {
   claim never uses formula.Condition.decide except [search.take_step]
   claim never uses candidates.calculate except [search.take_step]
 
+  // Exit code 0 means that the limit stopped no search, and 4 that it did.
+  claim if succeeds and (result == 0 or result == 4) {
+    (result == 0) == every search.run(_, _) returned outcome { outcome.is_complete }
+  }
+
   // A template that was read is only turned away for having no question or no answer. Otherwise
   // what's printed is a right run of it.
   claim if succeeds and not options.plan {
