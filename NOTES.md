@@ -9,8 +9,6 @@
 - It doesn't say what the work limit counts. Here it counts the generator's steps: each value that
   a loop tries, each calculation and each test. A calculation's one step covers its checks and the
   first value that it gives.
-- Should `--count` fail if the limit cut its search short, but it has enough versions? Here it warns
-  and exits with 0. It could exit with 4.
 
 ## Rules that must always hold
 1. Every version satisfies all of my ranges and conditions, in exact arithmetic: nothing is rounded
@@ -20,6 +18,7 @@
 4. A variable is calculated by division only after checks for a zero divisor and a remainder.
 5. A run never takes more steps than my work limit, and tells me if that cut it short.
 6. An answer in the key belongs to the question with the same number, and shows its exact value.
+7. Exit code 0 means that the work limit neither cut my versions short nor narrowed the choice.
 
 ## Other rules
 - `gcd` and `lcm` of a fraction have no value, and nor do `a mod 0` and a negative power of zero. A
@@ -54,6 +53,7 @@
 - Versions differ in their variables. If two questions read alike, both are kept, with a note.
 - `--count` spends up to half of the limit on random draws. If those find too few, it runs the
   generator in order with the rest, and picks at random from what that finds. If the limit stops
-  that run after it has found enough, the command succeeds, and says that the picks may favor
-  earlier values.
+  that run after it has found enough, the command prints them, says that the picks may favor earlier
+  values, and exits with 4. Draws that find enough, or a run that finishes, end with 0 and no warning,
+  even on the last step that's allowed.
 - With `--plan`, a template needs no question or answer.

@@ -68,11 +68,11 @@ each, and 8 for each variable.
 
 | Code | Meaning |
 |-|-|
-| 0 | You got the versions that you asked for. The message says if the limit narrowed the choice. |
+| 0 | You got the versions that you asked for, and the work limit didn't narrow the choice. |
 | 1 | The template has a mistake. |
 | 2 | An option is wrong, the file can't be read, or the output can't be written. |
 | 3 | There are no valid combinations, or fewer than you asked for. |
-| 4 | The work limit was reached, so there may be more. |
+| 4 | The work limit was reached, so there may be more, or the picks may favor earlier values. |
 
 ## Templates
 | Line | Meaning |
@@ -149,8 +149,8 @@ don't say that a run can't crash or run out of memory.
   valid combination is missing. Any other run that falls short of what you asked for ends with 4,
   says that the limit was reached, and has used every step. The exceptions are a blank that can't be
   filled and output that can't be written, which end the run with 1 or 2 instead.
-- If the limit stopped the search that `--count` picks from, the message says so, even with exit
-  code 0.
+- Exit code 0 means that the limit stopped no search, and 4 that it did. If it stopped the search
+  that `--count` picks from, the message says so and the code is 4, even with enough versions.
 - The message gives the true numbers of versions and steps. Its proof stops where it's handed over
   to be put on standard error.
 

@@ -11,17 +11,19 @@ pub table Exit | code: u8 {
 }
 
 // What a run was asked for, and what came of it. `wanted` is none if every version is.
-pub data Attempt { wanted: Int?, outcome: Run, work: Work }
+// `is_cut_short` says that the limit stopped a search, which using the last step needn't do.
+pub data Attempt { wanted: Int?, outcome: Run, is_cut_short: Bool, work: Work }
 
 // The run didn't go past what was asked for, and only gave up when it had no steps left.
 pub spec fn Attempt.is_right_for(self, template: Template) -> Bool {
   @outcome.is_right_for(template)
     and (if @wanted is some(count) { @outcome.found.size <= count })
-    and (@outcome.found.size == @wanted or @outcome.is_complete or @work.used == @work.limit)
+    and (@outcome.found.size == @wanted or @outcome.is_complete or @is_cut_short)
+    and (if @is_cut_short { @has_hit_limit() })
 }
 
 // The run used every step, and didn't get to the end of the generator.
-pub spec fn Attempt.has_hit_limit(self) -> Bool {
+spec fn Attempt.has_hit_limit(self) -> Bool {
   @work.used == @work.limit and not @outcome.is_complete
 }
 
@@ -39,11 +41,8 @@ pub spec fn Attempt.is_told_truly(self, template: Template, code: Int, message: 
   }
 
   made = counted(count, "version") + " in " + counted(@work.used, "step") + ": "
+  if @is_cut_short != (code == 4) { return false }
   match code {
-    0 if count == @wanted and @has_hit_limit() => message
-      == made
-        + "as many as were asked for, but the work limit was reached, "
-        + "so they may favor earlier values (see --limit)"
     0 if count == @wanted => message == made + "as many as were asked for"
     0 => misses_none and @wanted is none and count > 0 and message == made + "there are no others"
     3 if count == 0 => misses_none and message == made + "no combination satisfies the conditions"
@@ -51,27 +50,28 @@ pub spec fn Attempt.is_told_truly(self, template: Template, code: Int, message: 
       and @wanted is some(asked)
       and count < asked
       and message == made + "there are no others, so this is fewer than were asked for"
+    4 if count == @wanted => @has_hit_limit()
+      and message
+        == made
+          + "as many as were asked for, but the work limit was reached, "
+          + "so they may favor earlier values (see --limit)"
     4 => @has_hit_limit()
-      and count != @wanted
       and message == made + "the work limit was reached, so there may be more (see --limit)"
     else => false
   }
 }
 
 fn verdict(attempt: Attempt) -> (Exit, Str) {
-  Attempt { wanted, outcome, work } = attempt
+  Attempt { wanted, outcome, is_cut_short, .. } = attempt
   if outcome.found.size == wanted {
-    if outcome.is_complete or work.used < work.limit {
-      return (:success, "as many as were asked for")
-    }
-
+    if not is_cut_short { return (:success, "as many as were asked for") }
     return (
-      :success,
+      :out_of_work,
       "as many as were asked for, but the work limit was reached, so they may favor earlier values (see --limit)",
     )
   }
 
-  if not outcome.is_complete {
+  if is_cut_short {
     return (:out_of_work, "the work limit was reached, so there may be more (see --limit)")
   }
 

@@ -43,20 +43,21 @@ fn find(generator: Generator, options: Options) -> Attempt {
   claim result.work.used <= result.work.limit == options.limit
   claim if succeeds { result.work.used == search.steps_taken() }
 
-  // If the limit stopped a search, the ending says so, even where there are enough versions.
+  // The ending is told just when the limit stopped a search, even where there are enough versions.
   claim if succeeds {
-    every search.run(_, _) returned outcome { outcome.is_complete or result.has_hit_limit() }
+    result.is_cut_short == any search.run(_, _) returned outcome { not outcome.is_complete }
   }
 
   var work = Work.new(options.limit)
   wanted: Int? = if options.all { none } else { options.count else default_count }
-  outcome = if wanted is some(count) {
-    sampling.sample(generator, count, options.seed, edit work)
-  } else {
-    search.run(generator, edit work)
+  if wanted is some(count) {
+    sample = sampling.sample(generator, count, options.seed, edit work)
+    return Attempt { wanted, outcome: sample.picked, is_cut_short: sample.is_cut_short, work }
   }
 
-  Attempt { wanted, outcome, work }
+  outcome = search.run(generator, edit work)
+  is_cut_short = not outcome.is_complete
+  Attempt { wanted, outcome, is_cut_short, work }
 }
 
 // Standard output has the generator that ran, and then just the questions and answers that it

@@ -301,6 +301,6 @@ test "a damaged template is refused or runs, and never panics" (edits: List<(u16
   generator = planner.compile(exercise)
   expect listing.text(generator).contains("yield")
   var work = Work.new(500)
-  picked = sampling.sample(generator, 3, 1, edit work)
+  picked = sampling.sample(generator, 3, 1, edit work).picked
   _ = worksheet.fill(exercise, picked.found) catch Mistake(_) { return }
 }

@@ -22,12 +22,21 @@ fn listed(chosen: Set<List<Int>>) -> List<List<Int>> {
   chosen.keys()
 }
 
+// `is_cut_short` says that the limit stopped the search, even if that had found enough to pick
+// from.
+pub data Sample { picked: Run, is_cut_short: Bool }
+
 // Returns `count` combinations, or fewer if there aren't that many or the work runs out.
-pub fn sample(generator: Generator, count: Int, seed: Int, edit work: Work) -> Run {
+pub fn sample(generator: Generator, count: Int, seed: Int, edit work: Work) -> Sample {
   require count >= 0
-  claim result.is_right_for(generator.template)
-  claim result.found.size <= count and work.limit == old work.limit
-  claim result.found.size == count or result.is_complete or work.used == work.limit
+  claim result.picked.is_right_for(generator.template)
+  claim result.picked.found.size <= count and work.limit == old work.limit
+  claim result.picked.found.size == count or result.picked.is_complete or result.is_cut_short
+  claim if result.is_cut_short { work.used == work.limit and not result.picked.is_complete }
+  claim if succeeds {
+    result.is_cut_short == any search.run(_, _) returned outcome { not outcome.is_complete }
+  }
+
   claim if succeeds { work.used == old work.used + search.steps_taken() }
 
   var rng = random.new(seed), chosen = Set<List<Int>>()
@@ -43,8 +52,12 @@ pub fn sample(generator: Generator, count: Int, seed: Int, edit work: Work) -> R
     if search.draw(generator, edit rng, edit work) is some(values) { chosen.add(values) }
   }
 
-  if chosen.size == count { return Run { found: listed(chosen), is_complete: false } }
+  if chosen.size == count {
+    return Sample { picked: Run { found: listed(chosen), is_complete: false }, is_cut_short: false }
+  }
+
   Run { found, is_complete } = search.run(generator, edit work)
+  is_cut_short = not is_complete
   spec in_order = found
   var shuffled = found
   rng.shuffle(edit shuffled)
@@ -54,9 +67,12 @@ pub fn sample(generator: Generator, count: Int, seed: Int, edit work: Work) -> R
     invariant every kept in chosen { generator.template.is_satisfied_by(kept) }
     invariant every i in 0..at { chosen.has(shuffled[i]) }
 
-    if chosen.size == count { return Run { found: listed(chosen), is_complete: false } }
+    if chosen.size == count {
+      return Sample { picked: Run { found: listed(chosen), is_complete: false }, is_cut_short }
+    }
+
     chosen.add(values)
   }
 
-  Run { found: listed(chosen), is_complete }
+  Sample { picked: Run { found: listed(chosen), is_complete }, is_cut_short }
 }

@@ -3,7 +3,7 @@ import ./template
 
 fn sampled(text: Str, count: Size, seed: Int = 1, limit: Size = 100_000) -> Run {
   var work = Work.new(limit)
-  sample(planner.compile(template.parse(text)), count, seed, edit work)
+  sample(planner.compile(template.parse(text)), count, seed, edit work).picked
 }
 
 const huge = "a, b, c in 1..1000000\nrequire a < b"

@@ -176,7 +176,7 @@ Run = collections.namedtuple("Run", "generator found steps ending")
 # An exit code, and the words that go with it.
 ENOUGH = (0, "as many as were asked for")
 LOPSIDED = (
-    0,
+    4,
     "as many as were asked for, but the work limit was reached, "
     "so they may favor earlier values (see --limit)",
 )
@@ -208,8 +208,10 @@ def check_runs(valid, rng):
         assert len(picked.found) == len(set(picked.found) & set(valid)) <= count, (count, limit)
         assert picked.steps <= limit
         if len(picked.found) == count and picked.steps == limit:
-            # Only a search that gave every version, with its very last step, needs no warning.
-            assert picked.ending == LOPSIDED or (picked.ending, count) == (ENOUGH, len(valid))
+            # The last step was a draw's, or came after the draws had taken about half of the limit.
+            most_drawn = limit // 2 + len(full.generator)
+            may_have_finished = limit <= most_drawn or 0 <= limit - full.steps <= most_drawn
+            assert picked.ending == LOPSIDED or (picked.ending == ENOUGH and may_have_finished)
         elif len(picked.found) == count:
             assert picked.ending == ENOUGH
         elif picked.ending == CUT_SHORT:
