@@ -1,14 +1,7 @@
 # Notes
 
 ## Open questions about the spec
-- SPEC.md doesn't say what a condition means when it divides by zero. Here such a comparison is
-  neither true nor false, and a combination is valid only if every condition is true. So `not` can't
-  make it pass, but `b = 0 or a / b > 1` holds when b is 0.
-- It doesn't say what a zero divisor should lead to. Skipping it would lose valid combinations, as
-  `0 * x = 0` holds for every x. Here the generator then loops over that variable's range.
-- It doesn't say what the work limit counts. Here it counts the generator's steps: each value that
-  a loop tries, each calculation and each test. A calculation's one step covers its checks and the
-  first value that it gives.
+None.
 
 ## Rules that must always hold
 1. Every version satisfies all of my ranges and conditions, in exact arithmetic: nothing is rounded
@@ -21,6 +14,12 @@
 7. Exit code 0 means that the work limit neither cut my versions short nor narrowed the choice.
 
 ## Other rules
+- A comparison that divides by zero is neither true nor false, and a combination is valid only if
+  every condition is true. So `not` can't make it pass, but `b = 0 or a / b > 1` holds when b is 0.
+- A zero divisor leads to a loop over the variable's range if every value solves the equation, as in
+  `0 * x = 0`.
+- The work limit counts steps, and not time. A calculation's one step covers its checks and the
+  first value that it gives.
 - `gcd` and `lcm` of a fraction have no value, and nor do `a mod 0` and a negative power of zero. A
   condition treats these as it does a division by zero.
 - `0^0` is 1, `gcd(0, 0)` is 0, and `gcd` and `lcm` are never negative.
@@ -54,6 +53,6 @@
 - `--count` spends up to half of the limit on random draws. If those find too few, it runs the
   generator in order with the rest, and picks at random from what that finds. If the limit stops
   that run after it has found enough, the command prints them, says that the picks may favor earlier
-  values, and exits with 4. Draws that find enough, or a run that finishes, end with 0 and no warning,
-  even on the last step that's allowed.
+  values, and exits with 4. Draws that find enough, or a run that finishes, end with 0 and no
+  warning, even on the last step that's allowed.
 - With `--plan`, a template needs no question or answer.
