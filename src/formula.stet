@@ -105,40 +105,49 @@ pub fn Expr.mentions(self, variable: Size) -> Bool {
   }
 }
 
-pub fn Condition.mentions(self, variable: Size) -> Bool {
-  claim result == meaning.condition_reads(self, variable)
+pub fn Expr.add_mentioned(self, edit mentioned: Set<Size>) {
+  claim every variable: Size {
+    mentioned.has(variable) == ((old mentioned).has(variable) or meaning.expr_reads(self, variable))
+  }
 
   match self {
-    :compare(_, left, right) => left.mentions(variable) or right.mentions(variable)
-    :is_whole(expr) => expr.mentions(variable)
-    :opposite(inner) => inner.mentions(variable)
-    :both(left, right) | :either(left, right) => left.mentions(variable) or right.mentions(variable)
+    :number(_) => {}
+    :variable(index) => mentioned.add(index)
+    :negative(inner) | :abs(inner) => inner.add_mentioned(edit mentioned)
+    :binary(_, left, right) => {
+      left.add_mentioned(edit mentioned)
+      right.add_mentioned(edit mentioned)
+    }
   }
 }
 
-pub fn Expr.mentions_only(self, is_known: [Bool]) -> Bool {
-  claim result == every variable in 0..is_known.size {
-    if meaning.expr_reads(self, variable) { is_known[variable] }
+fn Condition.add_mentioned(self, edit mentioned: Set<Size>) {
+  claim every variable: Size {
+    mentioned.has(variable)
+      == ((old mentioned).has(variable) or meaning.condition_reads(self, variable))
   }
 
   match self {
-    :number(_) => true
-    :variable(index) => is_known[index]
-    :negative(inner) | :abs(inner) => inner.mentions_only(is_known)
-    :binary(_, left, right) => left.mentions_only(is_known) and right.mentions_only(is_known)
+    :compare(_, left, right) => {
+      left.add_mentioned(edit mentioned)
+      right.add_mentioned(edit mentioned)
+    }
+    :is_whole(expr) => expr.add_mentioned(edit mentioned)
+    :opposite(inner) => inner.add_mentioned(edit mentioned)
+    :both(left, right) | :either(left, right) => {
+      left.add_mentioned(edit mentioned)
+      right.add_mentioned(edit mentioned)
+    }
   }
 }
 
-pub fn Condition.mentions_only(self, is_known: [Bool]) -> Bool {
-  claim result == every variable in 0..is_known.size {
-    if meaning.condition_reads(self, variable) { is_known[variable] }
+// Lists each of the condition's variables once.
+pub fn Condition.mentioned(self) -> List<Size> {
+  claim every variable: Size {
+    result.has(variable) == meaning.condition_reads(self, variable)
   }
 
-  match self {
-    :compare(_, left, right) => left.mentions_only(is_known) and right.mentions_only(is_known)
-    :is_whole(expr) => expr.mentions_only(is_known)
-    :opposite(inner) => inner.mentions_only(is_known)
-    :both(left, right) | :either(left, right) =>
-      left.mentions_only(is_known) and right.mentions_only(is_known)
-  }
+  var mentioned = Set<Size>()
+  @add_mentioned(edit mentioned)
+  mentioned.keys()
 }

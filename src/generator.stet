@@ -71,9 +71,23 @@ pub type Generator { pub readonly template: Template, pub readonly steps: List<S
   }
 
 // A generator that's being built. A requirement is placed once a step tests it or stands in for it.
-type Draft { template: Template, steps: List<Step>, is_known: List<Bool>, is_placed: List<Bool> }
+// `awaited` has each requirement's variables, apart from some that are already known.
+type Draft {
+  template: Template,
+  steps: List<Step>,
+  is_known: List<Bool>,
+  is_placed: List<Bool>,
+  awaited: List<List<Size>>,
+}
   claim @is_known.size == @template.variables.size
-    and @is_placed.size == @template.requirements.size
+    and @is_placed.size == @awaited.size == @template.requirements.size
+  claim every index, requirement in @template.requirements {
+    every variable in 0..@is_known.size {
+      if condition_reads(requirement.condition, variable) {
+        @is_known[variable] or @awaited[index].has(variable)
+      }
+    }
+  }
   claim is_in_order(@steps, @template.variables.size)
   claim every variable, is_known in @is_known {
     is_known == is_set_before(@steps, @steps.size, variable)
@@ -93,9 +107,12 @@ fn Draft.test_if_ready(edit self, index: Size) {
   claim @template == old @template
 
   if @is_placed[index] { return }
-  requirement = @template.requirements[index]
-  if not requirement.condition.mentions_only(@is_known) { return }
-  @steps.push(:test(requirement))
+  while @awaited[index].last() is some(variable) {
+    if not @is_known[variable] { return }
+    _ = @awaited[index].pop()
+  }
+
+  @steps.push(:test(@template.requirements[index]))
   @is_placed[index] = true
 }
 
@@ -122,10 +139,10 @@ fn Draft.add_calculation(edit self, variable: Size, equation: Size) {
     panic("the planner chose an equation that can't be solved")
   }
 
-  if not solution.divisor.mentions_only(@is_known)
-      or not solution.dividend.mentions_only(@is_known) {
-    panic("the planner chose an equation too early")
-  }
+  var inputs = Set<Size>()
+  solution.divisor.add_mentioned(edit inputs)
+  solution.dividend.add_mentioned(edit inputs)
+  if not inputs.all(input => @is_known[input]) { panic("the planner chose an equation too early") }
 
   @steps.push(:calculate(variable, solution, requirement.line))
   @is_known[variable] = true
@@ -142,6 +159,7 @@ pub fn build(template: Template, order: [Choice]) -> Generator {
     steps: [],
     is_known: List.filled(template.variables.size, false),
     is_placed: List.filled(template.requirements.size, false),
+    awaited: template.requirements.map(requirement => requirement.condition.mentioned()),
   }
 
   draft.add_ready_tests()

@@ -47,13 +47,9 @@ fn solvability(condition: Condition, variable: Size, variables: [Variable]) -> S
 }
 
 fn outline_of(condition: Condition, variables: [Variable]) -> Outline {
-  var mentioned = List<Size>(), widest = 1.0
-  for position, variable in variables {
-    if not condition.mentions(position) { continue }
-    mentioned.push(position)
-    widest = max(widest, variable.value_count())
-  }
-
+  mentioned = condition.mentioned()
+  var widest = 1.0
+  for variable in mentioned { widest = max(widest, variables[variable].value_count()) }
   Outline { mentioned, pass_rate: pass_rate(condition, widest) }
 }
 
