@@ -75,8 +75,9 @@ def random_condition(rng, depth):
     if kind == "whole":
         return (kind, random_expr(rng, 2))
     if kind == "remainder":  # An equation with a mod of fractions, which can often be solved.
-        left, right, rest = (("/", random_expr(rng, 1), random_expr(rng, 0)) for _ in range(3))
-        return ("=", ("mod", left, right), rest)
+        bottoms = rng.choices(["2", "3", "0.5", *NAMES], [4, 4, 4, 1, 1, 1, 1], k=2)
+        left, right = (("/", random_expr(rng, 1), bottom) for bottom in bottoms)
+        return ("=", ("mod", left, right), ("/", rng.choice(NAMES), bottoms[0]))
     if kind == "chain":
         operands = [random_expr(rng, 1)]
         for _ in range(rng.randint(2, 4)):
