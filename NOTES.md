@@ -4,14 +4,18 @@
 None.
 
 ## Rules that must always hold
-1. Every version satisfies all of my ranges and conditions, in exact arithmetic: nothing is rounded
-   and nothing overflows.
+1. Every version satisfies all of my ranges, my shared conditions and its case's, in exact
+   arithmetic: nothing is rounded and nothing overflows.
 2. A run that says it's complete has found every valid combination.
 3. No combination is given to me twice.
 4. A variable is calculated by division only after checks for a zero divisor and a remainder.
 5. A run never takes more steps than my work limit, and tells me if that cut it short.
 6. An answer in the key belongs to the question with the same number, and shows its exact value.
 7. Exit code 0 means that the work limit neither cut my versions short nor narrowed the choice.
+8. Each version's question and answer are those of the only case that its numbers make true.
+9. With `--count` and exit code 0, a case is two or more versions behind another only if it has no
+   more valid combinations.
+10. The tally of the cases is true of the versions that were printed.
 
 ## Other rules
 - A comparison that divides by zero is neither true nor false, and a combination is valid only if
@@ -55,4 +59,14 @@ None.
   that run after it has found enough, the command prints them, says that the picks may favor earlier
   values, and exits with 4. Draws that find enough, or a run that finishes, end with 0 and no
   warning, even on the last step that's allowed.
-- With `--plan`, a template needs no question or answer.
+- With `--plan`, a template or a case needs no question or answer.
+- A case's name is spelt like a variable's, but may be any word, even `whole`, `in` or a variable's
+  name. `case in 1..9` and `case, b in 1..9` still declare a variable.
+- A case whose condition is neither true nor false isn't true, so it puts no key in doubt.
+- Only the combinations that would be printed are checked for making two cases true. The mistake is
+  reported on the line of the later case, after the generators, and with no tally.
+- With `--count`, each case's share is the limit divided by the number of cases, rounded down. The
+  case spends it as a template without cases spends the whole limit, and can't use another's.
+- With `--count`, a case is only searched when its turn comes. So one that gets no turn shows 0 in
+  the tally, and isn't cut short.
+- The tally's numbers have no commas in them, since commas separate its cases.
