@@ -1,6 +1,6 @@
 // Picks some of a generator's combinations. The first few that its loops find would all share the
 // outer loop's value, so they're picked at random.
-import random
+import random { Rng }
 import ./generator { Generator }
 import ./search { Run, Work }
 
@@ -15,11 +15,85 @@ fn full_run_steps(generator: Generator) -> F64 {
   steps
 }
 
-fn listed(chosen: Set<List<Int>>) -> List<List<Int>> {
-  claim result.size == chosen.size and every values in chosen { result.has(values) }
-  claim every values in result { chosen.has(values) and result.count_of(values) == 1 }
+type Stage = drawing | searched | cut_short
 
-  chosen.keys()
+// Gives a generator's combinations one at a time, and only works when it's asked for another.
+// `pool` has what the search in order found, shuffled, and is given out from its end.
+pub type Sampler {
+  pub readonly generator: read Generator,
+  pub readonly work: Work,
+  pub readonly given: Set<List<Int>>,
+  draw_steps: Int,
+  stage: Stage,
+  pool: List<List<Int>>,
+}
+  claim every values in @pool { @generator.template.is_satisfied_by(values) }
+  claim if @stage == :cut_short { @work.used == @work.limit }
+  claim every values: List<Int> {
+    if @stage == :searched and @generator.template.is_satisfied_by(values) {
+      @given.has(values) or @pool.has(values)
+    }
+  }
+
+// Draws are quick where valid combinations are common, but can't show that no more exist. So they
+// leave half of the work for a full run, and give up sooner if that would be cheaper than going on.
+pub fn Sampler.new(generator: Generator, limit: Size) -> Sampler {
+  Sampler {
+    generator,
+    work: Work.new(limit),
+    given: Set(),
+    draw_steps: full_run_steps(generator).to_int_clamped(0, limit / 2),
+    stage: :drawing,
+    pool: [],
+  }
+}
+
+// The limit stopped the search, even if that had found enough to pick from.
+pub fn Sampler.is_cut_short(self) -> Bool { @stage == :cut_short }
+
+// No more can be found, because there are none or because the search was cut short.
+pub fn Sampler.is_spent(self) -> Bool { @stage != :drawing and @pool.is_empty() }
+
+// Returns a combination that it hasn't given before, or none if it's spent.
+pub fn Sampler.pick(edit self, edit rng: Rng) -> List<Int>? {
+  claim identical(@generator, old @generator) and @work.limit == old @work.limit
+  claim if result is some(values) {
+    @generator.template.is_satisfied_by(values) and not (old @given).has(values)
+  } else {
+    @is_spent()
+  }
+
+  claim every values: List<Int> {
+    @given.has(values) == ((old @given).has(values) or result == values)
+  }
+
+  claim @given.size == old @given.size + Int(result is not none)
+  claim if succeeds { @work.used == old @work.used + search.steps_taken() }
+  claim if succeeds {
+    @is_cut_short() == ((old self).is_cut_short() or search.was_stopped())
+  }
+
+  if @stage == :drawing {
+    while @work.used < @draw_steps {
+      invariant @work.used == old @work.used + search.steps_taken()
+
+      if search.draw(@generator, edit rng, edit @work) is some(values) and @given.add(values) {
+        return values
+      }
+    }
+
+    Run { found, is_complete } = search.run(@generator, edit @work)
+    @pool = found
+    rng.shuffle(edit @pool)
+    @pool.reverse()  // So a seed picks the versions that it always has.
+    @stage = if is_complete { :searched } else { :cut_short }
+  }
+
+  while @pool.pop() is some(values) {
+    if @given.add(values) { return values }
+  }
+
+  none
 }
 
 // `is_cut_short` says that the limit stopped the search, even if that had found enough to pick
@@ -28,7 +102,7 @@ pub data Sample { picked: Run, is_cut_short: Bool }
 
 // Returns `count` combinations, or fewer if there aren't that many or the work runs out.
 pub fn sample(generator: Generator, count: Int, seed: Int, edit work: Work) -> Sample {
-  require count >= 0
+  require count >= 0, work.used == 0
   claim result.picked.is_right_for(generator.template)
   claim result.picked.found.size <= count and work.limit == old work.limit
   claim result.picked.found.size == count or result.picked.is_complete or result.is_cut_short
@@ -39,40 +113,12 @@ pub fn sample(generator: Generator, count: Int, seed: Int, edit work: Work) -> S
 
   claim if succeeds { work.used == old work.used + search.steps_taken() }
 
-  var rng = random.new(seed), chosen = Set<List<Int>>()
-
-  // Draws are quick where valid combinations are common, but can't show that no more exist. So they
-  // leave half of the work for a full run, and give up sooner if that would be cheaper than going
-  // on.
-  draw_steps = full_run_steps(generator).to_int_clamped(0, work.limit / 2)
-  while chosen.size < count and work.used < draw_steps {
-    invariant work.used == old work.used + search.steps_taken()
-    invariant every values in chosen { generator.template.is_satisfied_by(values) }
-
-    if search.draw(generator, edit rng, edit work) is some(values) { chosen.add(values) }
-  }
-
-  if chosen.size == count {
-    return Sample { picked: Run { found: listed(chosen), is_complete: false }, is_cut_short: false }
-  }
-
-  Run { found, is_complete } = search.run(generator, edit work)
-  is_cut_short = not is_complete
-  spec in_order = found
-  var shuffled = found
-  rng.shuffle(edit shuffled)
-  prove every values in shuffled { generator.template.is_satisfied_by(values) }
-  prove every values in in_order { shuffled.has(values) }
-  for at, values in shuffled {
-    invariant every kept in chosen { generator.template.is_satisfied_by(kept) }
-    invariant every i in 0..at { chosen.has(shuffled[i]) }
-
-    if chosen.size == count {
-      return Sample { picked: Run { found: listed(chosen), is_complete: false }, is_cut_short }
-    }
-
-    chosen.add(values)
-  }
-
-  Sample { picked: Run { found: listed(chosen), is_complete }, is_cut_short }
+  var rng = random.new(seed)
+  var sampler = Sampler.new(generator, work.limit)
+  var found = List<List<Int>>()
+  while found.size < count and sampler.pick(edit rng) is some(values) { found.push(values) }
+  work = sampler.work
+  is_cut_short = sampler.is_cut_short()
+  is_complete = found.size < count and not is_cut_short
+  Sample { picked: Run { found, is_complete }, is_cut_short }
 }

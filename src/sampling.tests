@@ -32,3 +32,15 @@ test "running out of work isn't taken for running out of combinations" {
 test "a template with no variables has one version" {
   expect sampled("", 5) == Run { found: [[]], is_complete: true }
 }
+
+test "a sampler only works when it's asked, and then gives each combination once" (seed: Int) {
+  generator = planner.compile(template.parse("a in 1..6\nrequire a mod 2 = 0"))
+  var rng = random.new(seed), sampler = Sampler.new(generator, 1000)
+  expect sampler.work.used == 0 and not sampler.is_spent()
+  picks = [try sampler.pick(edit rng), try sampler.pick(edit rng), try sampler.pick(edit rng)]
+  expect picks.sorted() == [[2], [4], [6]]
+  expect sampler.pick(edit rng) is none and sampler.is_spent() and not sampler.is_cut_short()
+
+  used = sampler.work.used
+  expect sampler.pick(edit rng) is none and sampler.work.used == used
+}

@@ -220,6 +220,11 @@ pub fn run(generator: Generator, edit work: Work) -> Run {
   Run { found, is_complete }
 }
 
+// Whether the limit has stopped a search.
+pub spec fn was_stopped() -> Bool {
+  any run(_, _) returned outcome { not outcome.is_complete }
+}
+
 // Goes through the generator once, and takes one value at random from each loop. Returns none if a
 // step rejects those values, or the work runs out.
 pub fn draw(generator: Generator, edit rng: Rng, edit work: Work) -> List<Int>? {
