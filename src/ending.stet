@@ -1,6 +1,6 @@
 // How a run ended: the exit code, and the line that tells the author.
-import ./search { Run, Work }
-import ./template { Template }
+import ./dealing { Outcome, Pick }
+import ./generator { Generator }
 
 pub table Exit | code: u8 {
   success      | 0
@@ -11,20 +11,24 @@ pub table Exit | code: u8 {
 }
 
 // What a run was asked for, and what came of it. `wanted` is none if every version is.
-// `is_cut_short` says that the limit stopped a search, which using the last step needn't do.
-pub data Attempt { wanted: Int?, outcome: Run, is_cut_short: Bool, work: Work }
+pub data Attempt { wanted: Int?, limit: Size, outcome: Outcome }
 
-// The run didn't go past what was asked for, and only gave up when it had no steps left.
-pub spec fn Attempt.is_right_for(self, template: Template) -> Bool {
-  @outcome.is_right_for(template)
-    and (if @wanted is some(count) { @outcome.found.size <= count })
-    and (@outcome.found.size == @wanted or @outcome.is_complete or @is_cut_short)
-    and (if @is_cut_short { @has_hit_limit() })
+// The run didn't go past what was asked for, and only gave up on a case that had no steps left.
+pub spec fn Attempt.is_right_for(self, generators: [Generator]) -> Bool {
+  @outcome.is_valid_for(generators)
+    and (if @wanted is some(count) { @outcome.picks.size <= count })
+    and (every case in 0..generators.size {
+      @outcome.picks.size == @wanted or @outcome.has_run_out_of(case, generators)
+    })
+    and (if @outcome.is_cut_short() { @has_hit_limit() })
 }
 
-// The run used every step, and didn't get to the end of the generator.
+// A full run used every step, and with a count, each case that was cut short used its equal share.
 spec fn Attempt.has_hit_limit(self) -> Bool {
-  @work.used == @work.limit and not @outcome.is_complete
+  if @wanted is none { return @outcome.steps() == @limit }
+  every effort in @outcome.efforts {
+    if effort.is_cut_short { effort.steps == @limit / @outcome.efforts.size }
+  }
 }
 
 spec fn counted(count: Int, noun: [u8]) -> [u8] {
@@ -33,15 +37,15 @@ spec fn counted(count: Int, noun: [u8]) -> [u8] {
 
 // What README.md says that each exit code means, and the words that go with it. This asks which
 // combinations are valid, and not whether the run believes that it was complete.
-pub spec fn Attempt.is_told_truly(self, template: Template, code: Int, message: [u8]) -> Bool {
+pub spec fn Attempt.is_told_truly(self, generators: [Generator], code: Int, message: [u8]) -> Bool {
   opaque
-  count = @outcome.found.size
-  misses_none = every values: List<Int> {
-    if template.is_satisfied_by(values) { @outcome.found.has(values) }
+  count = @outcome.picks.size
+  misses_none = every pick: Pick {
+    if pick.is_valid_for(generators) { @outcome.picks.has(pick) }
   }
 
-  made = counted(count, "version") + " in " + counted(@work.used, "step") + ": "
-  if @is_cut_short != (code == 4) { return false }
+  made = counted(count, "version") + " in " + counted(@outcome.steps(), "step") + ": "
+  if @outcome.is_cut_short() != (code == 4) { return false }
   match code {
     0 if count == @wanted => message == made + "as many as were asked for"
     0 => misses_none and @wanted is none and count > 0 and message == made + "there are no others"
@@ -62,8 +66,9 @@ pub spec fn Attempt.is_told_truly(self, template: Template, code: Int, message: 
 }
 
 fn verdict(attempt: Attempt) -> (Exit, Str) {
-  Attempt { wanted, outcome, is_cut_short, .. } = attempt
-  if outcome.found.size == wanted {
+  Attempt { wanted, outcome, .. } = attempt
+  is_cut_short = outcome.is_cut_short()
+  if outcome.picks.size == wanted {
     if not is_cut_short { return (:success, "as many as were asked for") }
     return (
       :out_of_work,
@@ -75,7 +80,7 @@ fn verdict(attempt: Attempt) -> (Exit, Str) {
     return (:out_of_work, "the work limit was reached, so there may be more (see --limit)")
   }
 
-  if outcome.found.is_empty() { return (:too_few, "no combination satisfies the conditions") }
+  if outcome.picks.is_empty() { return (:too_few, "no combination satisfies the conditions") }
   if wanted is none {
     (:success, "there are no others")
   } else {
@@ -84,11 +89,11 @@ fn verdict(attempt: Attempt) -> (Exit, Str) {
 }
 
 pub fn Attempt.summary(self) -> (Exit, Text) {
-  claim every template: Template {
-    if @is_right_for(template) { @is_told_truly(template, result.0.code, result.1.bytes) }
+  claim every generators: List<Generator> {
+    if @is_right_for(generators) { @is_told_truly(generators, result.0.code, result.1.bytes) }
   }
 
-  made = "{@outcome.found.size.with_noun("version")} in {@work.used.with_noun("step")}"
+  made = "{@outcome.picks.size.with_noun("version")} in {@outcome.steps().with_noun("step")}"
   (exit, reason) = verdict(self)
   (exit, "{made}: {reason}")
 }

@@ -3,13 +3,13 @@ import cli
 import io
 import system
 import ./candidates
+import ./dealing
 import ./ending { Attempt, Exit }
 import ./formula
 import ./generator { Generator }
 import ./listing
 import ./planner
-import ./sampling
-import ./search { Work }
+import ./search
 import ./template { Mistake, Template }
 import ./worksheet
 
@@ -37,27 +37,24 @@ fn report(exit: Exit, message: Str) -> u8 {
   io.report(exit.code, "exgen: {system.unquoted_line(message)}")
 }
 
-fn find(generator: Generator, options: Options) -> Attempt {
-  claim result.is_right_for(generator.template)
+fn find(generators: [Generator], options: Options) -> Attempt {
+  require generators.size > 0
+  claim result.is_right_for(generators)
   claim result.wanted == if options.all { none } else { some(options.count else default_count) }
-  claim result.work.used <= result.work.limit == options.limit
-  claim if succeeds { result.work.used == search.steps_taken() }
+  claim result.outcome.steps() <= result.limit == options.limit
+  claim if succeeds { result.outcome.steps() == search.steps_taken() }
 
   // The ending is told just when the limit stopped a search, even where there are enough versions.
-  claim if succeeds {
-    result.is_cut_short == any search.run(_, _) returned outcome { not outcome.is_complete }
-  }
+  claim if succeeds { result.outcome.is_cut_short() == search.was_stopped() }
 
-  var work = Work.new(options.limit)
   wanted: Int? = if options.all { none } else { options.count else default_count }
-  if wanted is some(count) {
-    sample = sampling.sample(generator, count, options.seed, edit work)
-    return Attempt { wanted, outcome: sample.picked, is_cut_short: sample.is_cut_short, work }
+  outcome = if wanted is some(count) {
+    dealing.deal(generators, count, options.seed, options.limit)
+  } else {
+    dealing.all(generators, options.limit)
   }
 
-  outcome = search.run(generator, edit work)
-  is_cut_short = not outcome.is_complete
-  Attempt { wanted, outcome, is_cut_short, work }
+  Attempt { wanted, limit: options.limit, outcome }
 }
 
 // Standard output has the generator that ran, and then just the questions and answers that it
@@ -65,14 +62,14 @@ fn find(generator: Generator, options: Options) -> Attempt {
 spec fn has_printed(generator: Generator, exercise: Template, attempt: Attempt) -> Bool {
   any listing.text(listed) returned plan {
     identical(listed, generator)
-      and worksheet.page(exercise, attempt.outcome.found) is some(page)
+      and worksheet.page(exercise, attempt.outcome.picks) is some(page)
       and io.printed() == "Generator\n\n" + plan.bytes + page
   }
 }
 
 // The last message and the exit code are true of what was found.
-spec fn has_told(exercise: Template, attempt: Attempt, code: u8) -> Bool {
-  last report(_, message) returned _ and attempt.is_told_truly(exercise, code, message.bytes)
+spec fn has_told(generators: [Generator], attempt: Attempt, code: u8) -> Bool {
+  last report(_, message) returned _ and attempt.is_told_truly(generators, code, message.bytes)
 }
 
 fn run(options: Options) -> u8 {
@@ -94,11 +91,13 @@ fn run(options: Options) -> u8 {
       if exercise.question.is_empty() or exercise.answer.is_empty() {
         result == 1 and not find called
       } else {
-        any find(generator, asked) returned attempt {
+        any find(generators, asked) returned attempt {
           identical(asked, options)
-            and attempt.is_right_for(exercise)
-            and has_printed(generator, exercise, attempt)
-            and has_told(exercise, attempt, result)
+            and generators.size == 1
+            and generators[0].template == exercise
+            and attempt.is_right_for(generators)
+            and has_printed(generators[0], exercise, attempt)
+            and has_told(generators, attempt, result)
         }
       }
     }
@@ -116,8 +115,8 @@ fn run(options: Options) -> u8 {
   io.write_stdout("Generator\n\n{listing.text(generator)}")
   if options.plan { return Exit.success.code }
 
-  attempt = find(generator, options)
-  sheet = worksheet.fill(exercise, attempt.outcome.found)
+  attempt = find([generator], options)
+  sheet = worksheet.fill(exercise, attempt.outcome.picks)
   io.write_stdout(sheet.text())
   repeats = sheet.repeated_questions()
   if repeats > 0 {

@@ -300,7 +300,7 @@ test "a damaged template is refused or runs, and never panics" (edits: List<(u16
   exercise = template.parse(text.utf8_lossy()) catch Mistake(_) { return }
   generator = planner.compile(exercise)
   expect listing.text(generator).contains("yield")
-  var work = Work.new(500)
-  picked = sampling.sample(generator, 3, 1, edit work).picked
-  _ = worksheet.fill(exercise, picked.found) catch Mistake(_) { return }
+  _ = worksheet.fill(exercise, dealing.deal([generator], 3, 1, 500).picks) catch Mistake(_) {
+    return
+  }
 }

@@ -95,30 +95,3 @@ pub fn Sampler.pick(edit self, edit rng: Rng) -> List<Int>? {
 
   none
 }
-
-// `is_cut_short` says that the limit stopped the search, even if that had found enough to pick
-// from.
-pub data Sample { picked: Run, is_cut_short: Bool }
-
-// Returns `count` combinations, or fewer if there aren't that many or the work runs out.
-pub fn sample(generator: Generator, count: Int, seed: Int, edit work: Work) -> Sample {
-  require count >= 0, work.used == 0
-  claim result.picked.is_right_for(generator.template)
-  claim result.picked.found.size <= count and work.limit == old work.limit
-  claim result.picked.found.size == count or result.picked.is_complete or result.is_cut_short
-  claim if result.is_cut_short { work.used == work.limit and not result.picked.is_complete }
-  claim if succeeds {
-    result.is_cut_short == any search.run(_, _) returned outcome { not outcome.is_complete }
-  }
-
-  claim if succeeds { work.used == old work.used + search.steps_taken() }
-
-  var rng = random.new(seed)
-  var sampler = Sampler.new(generator, work.limit)
-  var found = List<List<Int>>()
-  while found.size < count and sampler.pick(edit rng) is some(values) { found.push(values) }
-  work = sampler.work
-  is_cut_short = sampler.is_cut_short()
-  is_complete = found.size < count and not is_cut_short
-  Sample { picked: Run { found, is_complete }, is_cut_short }
-}

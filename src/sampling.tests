@@ -1,9 +1,11 @@
+import ./dealing
 import ./planner
 import ./template
 
 fn sampled(text: Str, count: Size, seed: Int = 1, limit: Size = 100_000) -> Run {
-  var work = Work.new(limit)
-  sample(planner.compile(template.parse(text)), count, seed, edit work).picked
+  outcome = dealing.deal([planner.compile(template.parse(text))], count, seed, limit)
+  is_complete = outcome.picks.size < count and not outcome.is_cut_short()
+  Run { found: outcome.picks.map(pick => pick.values), is_complete }
 }
 
 const huge = "a, b, c in 1..1000000\nrequire a < b"

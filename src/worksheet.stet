@@ -1,4 +1,5 @@
 // Fills in a question and an answer for each combination, and numbers them.
+import ./dealing { Pick }
 import ./template { Mistake, Template }
 import ./wording { Unfillable, Wording }
 
@@ -14,18 +15,18 @@ spec fn entry(number: Int, text: [u8]) -> [u8] {
 }
 
 // Entry n is this wording, filled in from combination n.
-spec fn entries(wording: Wording, combinations: [List<Int>]) -> [u8]? {
-  last = combinations.last() else return some([])
-  earlier = try entries(wording, combinations[..combinations.size - 1])
-  earlier + entry(combinations.size, try wording.text_for(last))
+spec fn entries(wording: Wording, picks: [Pick]) -> [u8]? {
+  last = picks.last() else return some([])
+  earlier = try entries(wording, picks[..picks.size - 1])
+  earlier + entry(picks.size, try wording.text_for(last.values))
 }
 
 // The questions and the answer key go through the same combinations, under the same numbers.
-pub spec fn page(template: Template, combinations: [List<Int>]) -> [u8]? {
+pub spec fn page(template: Template, picks: [Pick]) -> [u8]? {
   opaque
-  if combinations.size == 0 { return some([]) }
-  questions = try entries(template.question, combinations)
-  answers = try entries(template.answer, combinations)
+  if picks.size == 0 { return some([]) }
+  questions = try entries(template.question, picks)
+  answers = try entries(template.answer, picks)
   "\nQuestions\n\n" + questions + "\nAnswer key\n\n" + answers
 }
 
@@ -34,9 +35,9 @@ spec fn Version.is_for(self, template: Template, values: [Int]) -> Bool {
     and template.answer.text_for(values) == @answer.bytes
 }
 
-pub spec fn Worksheet.is_for(self, template: Template, combinations: [List<Int>]) -> Bool {
-  @versions.size == combinations.size
-    and every at, version in @versions { version.is_for(template, combinations[at]) }
+pub spec fn Worksheet.is_for(self, template: Template, picks: [Pick]) -> Bool {
+  @versions.size == picks.size
+    and every at, version in @versions { version.is_for(template, picks[at].values) }
 }
 
 fn version_for(template: Template, values: [Int]) -> Version {
@@ -61,13 +62,13 @@ fn as_mistake(blank: Unfillable, template: Template, values: [Int]) -> Mistake {
   Mistake { line: blank.line, column: blank.column, message }
 }
 
-pub fn fill(template: Template, combinations: [List<Int>]) -> Worksheet {
-  claim if succeeds { result.is_for(template, combinations) }
-  claim fails == any values in combinations {
-    template.question.text_for(values) is none or template.answer.text_for(values) is none
+pub fn fill(template: Template, picks: [Pick]) -> Worksheet {
+  claim if succeeds { result.is_for(template, picks) }
+  claim fails == any pick in picks {
+    template.question.text_for(pick.values) is none or template.answer.text_for(pick.values) is none
   }
 
-  Worksheet { versions: combinations.map(values => version_for(template, values)) }
+  Worksheet { versions: picks.map(pick => version_for(template, pick.values)) }
 }
 
 // Different combinations can read alike, as when a quadratic's roots are swapped.
@@ -84,8 +85,8 @@ fn numbered(number: Int, text: Str) -> Text {
 
 pub fn Worksheet.text(self) -> Text {
   claim every template: Template {
-    every combinations: List<List<Int>> {
-      if @is_for(template, combinations) { page(template, combinations) == result.bytes }
+    every picks: List<Pick> {
+      if @is_for(template, picks) { page(template, picks) == result.bytes }
     }
   }
 
@@ -93,11 +94,11 @@ pub fn Worksheet.text(self) -> Text {
   var questions = "\nQuestions\n\n", answers = "\nAnswer key\n\n"
   for index, version in @versions {
     invariant every template: Template {
-      every combinations: List<List<Int>> {
-        if @is_for(template, combinations) {
-          entries(template.question, combinations[..index]) is some(asked)
+      every picks: List<Pick> {
+        if @is_for(template, picks) {
+          entries(template.question, picks[..index]) is some(asked)
             and questions == "\nQuestions\n\n" + asked
-            and entries(template.answer, combinations[..index]) is some(answered)
+            and entries(template.answer, picks[..index]) is some(answered)
             and answers == "\nAnswer key\n\n" + answered
         }
       }
