@@ -1,5 +1,5 @@
-// Reads an author's template, in which each line declares variables, states a condition, or adds to
-// the question or its answer.
+// Reads an author's template, in which each line declares variables, states a condition, starts a
+// case, or adds to the question or its answer.
 import scan { Scanner }
 import ./formula { Condition }
 import ./meaning
@@ -9,24 +9,38 @@ import ./wording { Wording }
 
 const max_variables = 1000
 const max_conditions = 10_000
+const max_cases = 20
 
 pub data Requirement { condition: Condition, line: Int }
 
+// A case's wording starts with the shared lines.
+pub data Case { name: Text, line: Int, condition: Condition, question: Wording, answer: Wording }
+
+// All but `cases` is shared by every version.
 pub data Template {
   variables: List<Variable> = [],
   requirements: List<Requirement> = [],
   question: Wording = Wording.new(),
   answer: Wording = Wording.new(),
+  cases: List<Case> = [],
 }
+
+pub type Side = question | answer
 
 // Lines and columns count from 1.
 pub data Mistake { line: Int, column: Int, message: Text }
 
-// What it means for a combination of values to be valid.
+// Whether a combination is within the ranges, and satisfies the shared conditions.
 pub spec fn Template.is_satisfied_by(self, values: [Int]) -> Bool {
   opaque
   are_in_range(@variables, values)
     and every requirement in @requirements { meaning.holds(requirement.condition, values) }
+}
+
+// What it means for a combination to be valid for a case. With no cases, all of it is case 0.
+pub spec fn Template.allows(self, case: Int, values: [Int]) -> Bool {
+  @is_satisfied_by(values)
+    and if @cases.get(case) is some(own) { meaning.holds(own.condition, values) }
 }
 
 spec fn all_hold(requirements: [Requirement], values: [Int]) -> Bool {
@@ -35,7 +49,17 @@ spec fn all_hold(requirements: [Requirement], values: [Int]) -> Bool {
 
 // Whether these values satisfy each `require` line that has been read, before it was split up.
 spec fn satisfy_lines_read(values: [Int]) -> Bool {
-  every syntax.read_condition(_, _) returned condition { meaning.holds(condition, values) }
+  every Template.read_requirement returned condition { meaning.holds(condition, values) }
+}
+
+// These are the `case` lines that have been read, in order.
+spec fn are_cases_read(cases: [Case]) -> Bool {
+  calls = Template.read_case.calls
+  cases.size == calls.size and every at, case in cases {
+    calls[at].result is some(written)
+      and case.name == written.name
+      and case.condition == written.condition
+  }
 }
 
 pub fn parse(text: Str) -> Template {
@@ -47,9 +71,11 @@ pub fn parse(text: Str) -> Template {
     }
   }
 
+  claim if succeeds { are_cases_read(result.cases) }
+
   // The planner's time and the generator's depth grow with these.
   claim if succeeds {
-    result.variables.size <= 1000 and result.requirements.size <= 10_000
+    result.variables.size <= 1000 and result.condition_count() <= 10_000 and result.cases.size <= 20
   }
 
   var template = Template {}
@@ -57,6 +83,8 @@ pub fn parse(text: Str) -> Template {
     invariant every values: List<Int> {
       all_hold(template.requirements, values) == satisfy_lines_read(values)
     }
+
+    invariant are_cases_read(template.cases)
 
     line = index + 1
     template.read_line(content, line) catch failure {
@@ -70,6 +98,24 @@ pub fn parse(text: Str) -> Template {
   template
 }
 
+// The conditions that the template would have if this case's line were a `require`, and the other
+// cases weren't there.
+pub fn Template.narrowed_to(self, case: Size) -> Template {
+  claim every values: List<Int> { result.is_satisfied_by(values) == @allows(case, values) }
+
+  var narrowed = Template { variables: @variables, requirements: @requirements }
+  if @cases.get(case) is some(own) { narrowed.add_requirement(own.condition, own.line) }
+  narrowed
+}
+
+pub fn Template.wording(self, side: Side, case: Int) -> read Wording {
+  if @cases.get(case) is some(own) {
+    if side == :question { own.question } else { own.answer }
+  } else {
+    if side == :question { @question } else { @answer }
+  }
+}
+
 fn Template.read_line(edit self, content: Str, line: Int) {
   claim if succeeds {
     every values: List<Int> {
@@ -81,21 +127,24 @@ fn Template.read_line(edit self, content: Str, line: Int) {
   check_is_one_line(content)
   var input = scan.new(content, scan.Comments { line: "#" })
   if input.skip_to_token() is none { return }
+  start = input.offset()
   if input.eat_keyword("require", syntax.name_bytes) {
-    _ = input.skip_to_token()
-    start = input.offset()
-    @add_requirement(syntax.read_condition(edit input, @variables), line)
-    if @requirements.size > max_conditions {
-      fail input.error_at(start, "a template can have at most 10,000 conditions")
+    if not @cases.is_empty() {
+      fail input.error_at(start, "`require` has to come before the first case")
     }
+
+    @add_requirement(@read_requirement(edit input), line)
   } else if input.eat_keyword("question", syntax.name_bytes) {
-    input.expect_token(":")
-    @question.read_line(edit input, line, @variables)
+    @read_wording(:question, edit input, line)
   } else if input.eat_keyword("answer", syntax.name_bytes) {
-    input.expect_token(":")
-    @answer.read_line(edit input, line, @variables)
+    @read_wording(:answer, edit input, line)
+  } else if starts_case(input) {
+    @cases.push(@read_case(edit input, line))
   } else {
     @read_declaration(edit input)
+    if not @cases.is_empty() {
+      fail input.error_at(start, "a declaration has to come before the first case")
+    }
   }
 
   if input.skip_to_token() is not none { fail input.error("expected the end of the line") }
@@ -115,6 +164,32 @@ fn check_is_one_line(content: Str) {
   }
 }
 
+fn Template.read_requirement(self, edit input: Scanner) -> Condition {
+  claim if succeeds { syntax.read_condition returned result }
+
+  @read_condition(edit input)
+}
+
+// Reads the condition of a `require` or a `case`, unless the template has no room for it.
+fn Template.read_condition(self, edit input: Scanner) -> Condition {
+  _ = input.skip_to_token()
+  start = input.offset()
+  condition = syntax.read_condition(edit input, @variables)
+  if @condition_count() + split_count(condition) > max_conditions {
+    fail input.error_at(start, "a template can have at most 10,000 conditions")
+  }
+
+  condition
+}
+
+fn Template.condition_count(self) -> Int {
+  @requirements.size + @cases.sum(case => split_count(case.condition))
+}
+
+fn split_count(condition: Condition) -> Int {
+  if condition is :both(left, right) { split_count(left) + split_count(right) } else { 1 }
+}
+
 // The sides of an `and` are kept apart, so that each can be solved or tested as early as it can.
 fn Template.add_requirement(edit self, take condition: Condition, line: Int) {
   claim every values: List<Int> {
@@ -122,12 +197,54 @@ fn Template.add_requirement(edit self, take condition: Condition, line: Int) {
       == (all_hold(old @requirements, values) and meaning.holds(old condition, values))
   }
 
+  claim @requirements.size == old @requirements.size + split_count(old condition)
+
   match take condition {
     :both(left, right) => {
       @add_requirement(left, line)
       @add_requirement(right, line)
     }
     single => @requirements.push(Requirement { condition: single, line })
+  }
+}
+
+// A variable may be called `case`, and a case may be called `in`.
+fn starts_case(input: Scanner) -> Bool {
+  var ahead = input
+  if not ahead.eat_keyword("case", syntax.name_bytes) { return false }
+  word = ahead.eat_word(syntax.name_bytes)
+  ahead.eat_token(":") or (word != "" and word != "in")
+}
+
+// Reads a line such as `case one: b^2 = 4 * a * c`.
+fn Template.read_case(self, edit input: Scanner, line: Int) -> Case {
+  claim if succeeds { syntax.read_condition returned (result.condition) }
+
+  if @cases.size >= max_cases { fail input.error("a template can have at most 20 cases") }
+  input.expect_token("case")
+  if not (input.skip_to_token() is some(first) and first.is_letter()) {
+    fail input.error("expected a case's name")
+  }
+
+  start = input.offset()
+  name = input.eat_while(syntax.name_bytes)
+  if @cases.any(case => case.name == name) {
+    fail input.error_at(start, "there's already a case called {name}")
+  }
+
+  input.expect_token(":")
+  Case { name, line, condition: @read_condition(edit input), question: @question, answer: @answer }
+}
+
+// Wording belongs to the case that it's under, if there is one.
+fn Template.read_wording(edit self, side: Side, edit input: Scanner, line: Int) {
+  input.expect_token(":")
+  if edit @cases.last() is some(case) {
+    edit wording = if side == :question { case.question } else { case.answer }
+    wording.read_line(edit input, line, @variables)
+  } else {
+    edit wording = if side == :question { @question } else { @answer }
+    wording.read_line(edit input, line, @variables)
   }
 }
 

@@ -46,3 +46,52 @@ test "a condition on a line of its own is kept, or the template is refused" {
 
   expect template.requirements.last()?.condition == condition("a > 5")
 }
+
+test "a case's wording follows the shared lines" {
+  template = parse(
+    "a in 1..9\nquestion: Q\ncase x: a < 5\nanswer: X\nquestion: [[a]]\ncase y: a > 5\nanswer: Y"
+  )
+  expect template.wording(:question, 0).fill([2]) == "Q\n2"
+  expect template.wording(:question, 1).fill([6]) == "Q"
+  expect template.wording(:answer, 0).fill([2]) == "X"
+  expect template.wording(:answer, 1).fill([6]) == "Y"
+}
+
+test "a case is narrowed to as if its line were a `require`" {
+  shared = "a, b, c in 1..9\nrequire a != 2\n"
+  template = parse("{shared}case x: a = 1\ncase y: a < b < c  # rising\ncase z: c = 1")
+  expect template.narrowed_to(1) == parse("{shared}\nrequire a < b < c")
+}
+
+test "a case may have any name, and a variable may be called case" {
+  name = each("whole", "in", "case", "a", "require", "question", "x_1")
+  declaration = each("case, a in 1..9", "case in 1..9\na in 1..9", "a, case in 1..9")
+  template = parse("{declaration}\n case  {name} : case < a")
+  expect template.variables.size == 2 and template.cases.map(case => case.name) == [name]
+}
+
+test "a case's mistakes" {
+  start = "a in 1..9\ncase x: a = 1\n"
+  expect mistake(start + "require a > 1") == "3:1: `require` has to come before the first case"
+  expect mistake(start + each("b in 1..2", "case in 1..2"))
+    == "3:1: a declaration has to come before the first case"
+  expect mistake(start + "case x: a = 2") == "3:6: there's already a case called x"
+  expect mistake(start + "case X: a = 2") == "none"
+  expect mistake(start + each("case 2: a = 2", "case _y: a = 2", "case : a = 2"))
+    == "3:6: expected a case's name"
+  expect mistake(start + "case y a = 2") == "3:8: expected `:`"
+  expect mistake(start + "case y: a") == "3:10: expected a comparison, such as = or <"
+}
+
+test "a template can have 20 cases" {
+  text = "a in 1..9\n" + List.filled_by(20, i => "case x{i}: a = {i}\n").join("")
+  expect parse(text).cases.size == 20
+  expect mistake(text + "case y: a = 1") == "22:1: a template can have at most 20 cases"
+}
+
+test "the cases' conditions count towards the limit" {
+  chain = "a" + "=a".repeat(3333)
+  text = "a in 1..2\nrequire {chain}\ncase x: {chain}\ncase y: {chain}\n"
+  expect mistake(text + "case z: a = 1 or a = 2 and a = 3") == "none"
+  expect mistake(text + "case z: 0 < a < 2") == "5:9: a template can have at most 10,000 conditions"
+}
