@@ -70,6 +70,15 @@ pub type Generator { pub readonly template: Template, pub readonly steps: List<S
       == (are_in_range(@template.variables, values) and all_accept(@steps, values))
   }
 
+// There's a generator for each case, which gives just the combinations that are valid for it.
+pub spec fn are_for(generators: [Generator], exercise: Template) -> Bool {
+  generators.size == exercise.case_count() and every case, generator in generators {
+    every values: List<Int> {
+      generator.template.is_satisfied_by(values) == exercise.allows(case, values)
+    }
+  }
+}
+
 // A generator that's being built. A requirement is placed once a step tests it or stands in for it.
 // `awaited` has each requirement's variables, apart from some that are already known.
 type Draft {

@@ -4,6 +4,7 @@ import ./formula { Expr }
 import ./generator { Generator }
 import ./notation { condition_text, expr_text }
 import ./solve { Solution }
+import ./template { Case }
 import ./variable { Variable }
 
 // The column for the comments that say which of the template's lines a step comes from.
@@ -70,4 +71,18 @@ pub fn text(generator: Generator) -> Text {
 
   listing.add("yield ({variables.map(variable => variable.name).join(", ")})")
   listing.text
+}
+
+// Lists each case's generator under its name, or the only generator if there are no cases.
+pub fn with_headings(generators: [Generator], cases: [Case]) -> Text {
+  claim if cases.is_empty() {
+    any text(listed) returned plan {
+      identical(listed, generators[0]) and result == "Generator\n\n" + plan.bytes
+    }
+  }
+
+  if cases.is_empty() { return "Generator\n\n{text(generators[0])}" }
+  List
+    .filled_by(cases.size, at => "Generator for {cases[at].name}\n\n{text(generators[at])}")
+    .join("\n")
 }

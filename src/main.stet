@@ -57,19 +57,36 @@ fn find(generators: [Generator], options: Options) -> Attempt {
   Attempt { wanted, limit: options.limit, outcome }
 }
 
-// Standard output has the generator that ran, and then just the questions and answers that it
+// Standard output has the generators that ran, and then just the questions and answers that they
 // found.
-spec fn has_printed(generator: Generator, exercise: Template, attempt: Attempt) -> Bool {
-  any listing.text(listed) returned plan {
-    identical(listed, generator)
+spec fn has_printed(generators: [Generator], exercise: Template, attempt: Attempt) -> Bool {
+  any listing.with_headings(listed, cases) returned plans {
+    identical(listed, generators)
+      and identical(cases, exercise.cases)
       and worksheet.page(exercise, attempt.outcome.picks) is some(page)
-      and io.printed() == "Generator\n\n" + plan.bytes + page
+      and io.printed() == plans.bytes + page
   }
 }
 
 // The last message and the exit code are true of what was found.
 spec fn has_told(generators: [Generator], attempt: Attempt, code: u8) -> Bool {
   last report(_, message) returned _ and attempt.is_told_truly(generators, code, message.bytes)
+}
+
+// Returns what to tell the author, if the template or a case has no question or no answer.
+fn missing_wording(exercise: Template, file: Str) -> Text? {
+  claim (result is none)
+    == every case in 0..exercise.case_count() { not exercise.lacks_wording(case) }
+
+  needs = "needs `question:` and `answer:` lines"
+  if exercise.cases.is_empty() and exercise.lacks_wording(0) { return "{file}: a template {needs}" }
+  for at, case in exercise.cases {
+    if exercise.lacks_wording(at) {
+      return "{file}:{case.line}:1: case {case.name} {needs}, shared or its own"
+    }
+  }
+
+  none
 }
 
 fn run(options: Options) -> u8 {
@@ -84,19 +101,18 @@ fn run(options: Options) -> u8 {
     (result == 0) == every search.run(_, _) returned outcome { outcome.is_complete }
   }
 
-  // A template that was read is only turned away for having no question or no answer. Otherwise
-  // what's printed is a right run of it.
+  // A template that was read is only turned away if it or a case has no question or no answer.
+  // Otherwise what's printed is a right run of it.
   claim if succeeds and not options.plan {
     any template.parse(_) returned exercise {
-      if exercise.question.is_empty() or exercise.answer.is_empty() {
+      if any case in 0..exercise.case_count() { exercise.lacks_wording(case) } {
         result == 1 and not find called
       } else {
         any find(generators, asked) returned attempt {
           identical(asked, options)
-            and generators.size == 1
-            and generators[0].template == exercise
+            and generator.are_for(generators, exercise)
             and attempt.is_right_for(generators)
-            and has_printed(generators[0], exercise, attempt)
+            and has_printed(generators, exercise, attempt)
             and has_told(generators, attempt, result)
         }
       }
@@ -104,18 +120,15 @@ fn run(options: Options) -> u8 {
   }
 
   exercise = template.parse(io.read_text(options.file.path()))
-  if not options.plan and (exercise.question.is_empty() or exercise.answer.is_empty()) {
-    return report(
-      :mistake,
-      "{options.file.text()}: a template needs `question:` and `answer:` lines",
-    )
+  if not options.plan and missing_wording(exercise, options.file.text()) is some(message) {
+    return report(:mistake, message)
   }
 
-  generator = planner.compile(exercise)
-  io.write_stdout("Generator\n\n{listing.text(generator)}")
+  generators = planner.compile_cases(exercise)
+  io.write_stdout(listing.with_headings(generators, exercise.cases))
   if options.plan { return Exit.success.code }
 
-  attempt = find([generator], options)
+  attempt = find(generators, options)
   sheet = worksheet.fill(exercise, attempt.outcome.picks)
   io.write_stdout(sheet.text())
   repeats = sheet.repeated_questions()

@@ -135,3 +135,10 @@ pub fn compile(template: Template) -> Generator {
 
   generator.build(template, choose_order(template))
 }
+
+// Each case has a generator of its own, so that a rare one is solved for.
+pub fn compile_cases(exercise: Template) -> List<Generator> {
+  claim generator.are_for(result, exercise)
+
+  List.filled_by(exercise.case_count(), case => compile(exercise.narrowed_to(case)))
+}

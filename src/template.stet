@@ -98,6 +98,9 @@ pub fn parse(text: Str) -> Template {
   template
 }
 
+// A template without cases counts as one.
+pub fn Template.case_count(self) -> Size { max(@cases.size, 1) }
+
 // The conditions that the template would have if this case's line were a `require`, and the other
 // cases weren't there.
 pub fn Template.narrowed_to(self, case: Size) -> Template {
@@ -114,6 +117,10 @@ pub fn Template.wording(self, side: Side, case: Int) -> read Wording {
   } else {
     if side == :question { @question } else { @answer }
   }
+}
+
+pub fn Template.lacks_wording(self, case: Int) -> Bool {
+  @wording(:question, case).is_empty() or @wording(:answer, case).is_empty()
 }
 
 fn Template.read_line(edit self, content: Str, line: Int) {

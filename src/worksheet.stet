@@ -1,7 +1,7 @@
 // Fills in a question and an answer for each combination, and numbers them.
 import ./dealing { Pick }
-import ./template { Mistake, Template }
-import ./wording { Unfillable, Wording }
+import ./template { Mistake, Side, Template }
+import ./wording { Unfillable }
 
 data Version { question: Text, answer: Text }
 
@@ -14,42 +14,47 @@ spec fn entry(number: Int, text: [u8]) -> [u8] {
   label + text.replace("\n", "\n" + " ".bytes.repeat(label.size)) + "\n"
 }
 
-// Entry n is this wording, filled in from combination n.
-spec fn entries(wording: Wording, picks: [Pick]) -> [u8]? {
+// The question or the answer of the pick's own case, filled in from its combination.
+spec fn text_for(template: Template, side: Side, pick: Pick) -> [u8]? {
+  template.wording(side, pick.case).text_for(pick.values)
+}
+
+// Entry n is for pick n.
+spec fn entries(template: Template, side: Side, picks: [Pick]) -> [u8]? {
   last = picks.last() else return some([])
-  earlier = try entries(wording, picks[..picks.size - 1])
-  earlier + entry(picks.size, try wording.text_for(last.values))
+  earlier = try entries(template, side, picks[..picks.size - 1])
+  earlier + entry(picks.size, try text_for(template, side, last))
 }
 
 // The questions and the answer key go through the same combinations, under the same numbers.
 pub spec fn page(template: Template, picks: [Pick]) -> [u8]? {
   opaque
   if picks.size == 0 { return some([]) }
-  questions = try entries(template.question, picks)
-  answers = try entries(template.answer, picks)
+  questions = try entries(template, :question, picks)
+  answers = try entries(template, :answer, picks)
   "\nQuestions\n\n" + questions + "\nAnswer key\n\n" + answers
 }
 
-spec fn Version.is_for(self, template: Template, values: [Int]) -> Bool {
-  template.question.text_for(values) == @question.bytes
-    and template.answer.text_for(values) == @answer.bytes
+spec fn Version.is_for(self, template: Template, pick: Pick) -> Bool {
+  text_for(template, :question, pick) == @question.bytes
+    and text_for(template, :answer, pick) == @answer.bytes
 }
 
 pub spec fn Worksheet.is_for(self, template: Template, picks: [Pick]) -> Bool {
   @versions.size == picks.size
-    and every at, version in @versions { version.is_for(template, picks[at].values) }
+    and every at, version in @versions { version.is_for(template, picks[at]) }
 }
 
-fn version_for(template: Template, values: [Int]) -> Version {
-  claim if succeeds { result.is_for(template, values) }
+fn version_for(template: Template, pick: Pick) -> Version {
+  claim if succeeds { result.is_for(template, pick) }
   claim fails
-    == (template.question.text_for(values) is none or template.answer.text_for(values) is none)
+    == (text_for(template, :question, pick) is none or text_for(template, :answer, pick) is none)
 
   version = (Version {
-    question: template.question.fill(values),
-    answer: template.answer.fill(values),
+    question: template.wording(:question, pick.case).fill(pick.values),
+    answer: template.wording(:answer, pick.case).fill(pick.values),
   }) catch e {
-    fail as_mistake(e, template, values)
+    fail as_mistake(e, template, pick.values)
   }
 
   version
@@ -65,10 +70,10 @@ fn as_mistake(blank: Unfillable, template: Template, values: [Int]) -> Mistake {
 pub fn fill(template: Template, picks: [Pick]) -> Worksheet {
   claim if succeeds { result.is_for(template, picks) }
   claim fails == any pick in picks {
-    template.question.text_for(pick.values) is none or template.answer.text_for(pick.values) is none
+    text_for(template, :question, pick) is none or text_for(template, :answer, pick) is none
   }
 
-  Worksheet { versions: picks.map(pick => version_for(template, pick.values)) }
+  Worksheet { versions: picks.map(pick => version_for(template, pick)) }
 }
 
 // Different combinations can read alike, as when a quadratic's roots are swapped.
@@ -96,9 +101,9 @@ pub fn Worksheet.text(self) -> Text {
     invariant every template: Template {
       every picks: List<Pick> {
         if @is_for(template, picks) {
-          entries(template.question, picks[..index]) is some(asked)
+          entries(template, :question, picks[..index]) is some(asked)
             and questions == "\nQuestions\n\n" + asked
-            and entries(template.answer, picks[..index]) is some(answered)
+            and entries(template, :answer, picks[..index]) is some(answered)
             and answers == "\nAnswer key\n\n" + answered
         }
       }
