@@ -8,6 +8,7 @@ import ./ending { Attempt, Exit }
 import ./formula
 import ./generator { Generator }
 import ./listing
+import ./meaning
 import ./planner
 import ./search
 import ./template { Mistake, Template }
@@ -68,6 +69,15 @@ spec fn has_printed(generators: [Generator], exercise: Template, attempt: Attemp
   }
 }
 
+// Each version's numbers make true the case whose wording it has, and no other.
+spec fn has_one_case_each(exercise: Template, attempt: Attempt) -> Bool {
+  every pick in attempt.outcome.picks {
+    every at, case in exercise.cases {
+      meaning.holds(case.condition, pick.values) == (at == pick.case)
+    }
+  }
+}
+
 // The last message and the exit code are true of what was found.
 spec fn has_told(generators: [Generator], attempt: Attempt, code: u8) -> Bool {
   last report(_, message) returned _ and attempt.is_told_truly(generators, code, message.bytes)
@@ -93,7 +103,7 @@ fn run(options: Options) -> u8 {
   // The limit is for the whole run, and the generator can't be run apart from it.
   claim find.calls.size <= 1
   claim never uses search.take_step except [find]
-  claim never uses formula.Condition.decide except [search.take_step]
+  claim never uses formula.Condition.decide except [search.take_step, worksheet.rival_case]
   claim never uses candidates.calculate except [search.take_step]
 
   // Exit code 0 means that the limit stopped no search, and 4 that it did.
@@ -112,6 +122,7 @@ fn run(options: Options) -> u8 {
           identical(asked, options)
             and generator.are_for(generators, exercise)
             and attempt.is_right_for(generators)
+            and has_one_case_each(exercise, attempt)
             and has_printed(generators, exercise, attempt)
             and has_told(generators, attempt, result)
         }

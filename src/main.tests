@@ -626,6 +626,45 @@ test "with --plan, a case needs no question or answer" with scenarios {
   expect_run("a in 1..2\ncase x: a = 1\ncase y: a = 2", "in --plan", 0, printed, "")
 }
 
+test "a combination that makes two cases true" with scenarios {
+  text = """
+    a in -1..1
+    question: Is [[a]] positive or negative?
+    case positive: a >= 0
+    answer: Positive
+    case negative: a <= 0
+    answer: Negative
+    """
+  printed = """
+    Generator for positive
+
+    for a in -1..1:
+      require a >= 0                                          # line 3
+      yield (a)
+
+    Generator for negative
+
+    for a in -1..1:
+      require a <= 0                                          # line 5
+      yield (a)
+
+    """
+  told = "exgen: in:5:1: cases positive and negative are both true for (a = 0), which the conditions allow\n"
+  expect_run(text, "in --all", 1, printed, told)
+}
+
+test "only a combination that's chosen puts a key in doubt" with scenarios {
+  text = "a in 1..2\nquestion: [[a]]\nanswer: A\ncase one: a = 1\ncase two: a = 2\ncase big: a > 1"
+  with_template(text, () => {
+    expect run_command("in -n 1").exit_code == 0
+    expect run_command("in --all --limit 1").exit_code == 4
+    ended = run_command("in -n 2")
+    expect ended.exit_code == 1 and not ended.stdout.contains("Questions")
+    expect ended.stderr
+      == "exgen: in:6:1: cases two and big are both true for (a = 2), which the conditions allow\n"
+  })
+}
+
 const fraction_text: [u8] = embed "../examples/fraction.txt"
 const interest_text: [u8] = embed "../examples/interest.txt"
 const linear_text: [u8] = embed "../examples/linear.txt"

@@ -1,5 +1,6 @@
 // Fills in a question and an answer for each combination, and numbers them.
 import ./dealing { Pick }
+import ./meaning
 import ./template { Mistake, Side, Template }
 import ./wording { Unfillable }
 
@@ -45,33 +46,61 @@ pub spec fn Worksheet.is_for(self, template: Template, picks: [Pick]) -> Bool {
     and every at, version in @versions { version.is_for(template, picks[at]) }
 }
 
+// The pick's numbers make another case true, besides the one that it was found for.
+pub spec fn is_in_doubt(template: Template, pick: Pick) -> Bool {
+  any at, case in template.cases {
+    at != pick.case and meaning.holds(case.condition, pick.values)
+  }
+}
+
+spec fn is_mistake(template: Template, pick: Pick) -> Bool {
+  is_in_doubt(template, pick)
+    or text_for(template, :question, pick) is none
+    or text_for(template, :answer, pick) is none
+}
+
+// This isn't part of the search, so it takes no steps.
+pub fn rival_case(template: Template, pick: Pick) -> Size? {
+  claim (result is not none) == is_in_doubt(template, pick)
+
+  for at, case in template.cases {
+    if at != pick.case and case.condition.decide(pick.values) == true { return at }
+  }
+
+  none
+}
+
 fn version_for(template: Template, pick: Pick) -> Version {
   claim if succeeds { result.is_for(template, pick) }
-  claim fails
-    == (text_for(template, :question, pick) is none or text_for(template, :answer, pick) is none)
+  claim fails == is_mistake(template, pick)
+
+  if rival_case(template, pick) is some(rival) {
+    first = template.cases[min(rival, pick.case)]
+    second = template.cases[max(rival, pick.case)]
+    problem = "cases {first.name} and {second.name} are both true"
+    fail Mistake { line: second.line, column: 1, message: with_values(problem, template, pick) }
+  }
 
   version = (Version {
     question: template.wording(:question, pick.case).fill(pick.values),
     answer: template.wording(:answer, pick.case).fill(pick.values),
-  }) catch e {
-    fail as_mistake(e, template, pick.values)
+  }) catch Unfillable { line, column, problem } {
+    fail Mistake { line, column, message: with_values(problem.message, template, pick) }
   }
 
   version
 }
 
 // Leaving the combination out instead would hide a condition that the author forgot.
-fn as_mistake(blank: Unfillable, template: Template, values: [Int]) -> Mistake {
+fn with_values(problem: Str, template: Template, pick: Pick) -> Text {
+  values = pick.values
   settings = List.filled_by(values.size, i => "{template.variables[i].name} = {values[i]}")
-  message = "{blank.problem.message} for ({settings.join(", ")}), which the conditions allow"
-  Mistake { line: blank.line, column: blank.column, message }
+  "{problem} for ({settings.join(", ")}), which the conditions allow"
 }
 
 pub fn fill(template: Template, picks: [Pick]) -> Worksheet {
   claim if succeeds { result.is_for(template, picks) }
-  claim fails == any pick in picks {
-    text_for(template, :question, pick) is none or text_for(template, :answer, pick) is none
-  }
+  claim fails == any pick in picks { is_mistake(template, pick) }
 
   Worksheet { versions: picks.map(pick => version_for(template, pick)) }
 }
