@@ -1,6 +1,7 @@
-// How a run ended: the exit code, and the line that tells the author.
+// How a run ended: the exit code, and the lines that tell the author.
 import ./dealing { Outcome, Pick }
 import ./generator { Generator }
+import ./template { Case }
 
 pub table Exit | code: u8 {
   success      | 0
@@ -96,4 +97,31 @@ pub fn Attempt.summary(self) -> (Exit, Text) {
   made = "{@outcome.picks.size.with_noun("version")} in {@outcome.steps().with_noun("step")}"
   (exit, reason) = verdict(self)
   (exit, "{made}: {reason}")
+}
+
+// Names each case in order, with the number of its picks, and marks it if it was cut short.
+pub spec fn tally_of(cases: [Case], outcome: Outcome) -> [u8] {
+  last = cases.last() else return "cases:"
+  at = cases.size - 1
+  tally_of(cases[..at], outcome)
+    + (if at == 0 { " " } else { ", " })
+    + last.name.bytes
+    + " "
+    + signed_decimal(outcome.picks.count(pick => pick.case == at))
+    + if outcome.efforts.get(at)?.is_cut_short == true { " (cut short)" } else { "" }
+}
+
+pub fn tally(cases: [Case], outcome: Outcome) -> Text {
+  claim result == tally_of(cases, outcome)
+
+  var line = "cases:"
+  for at, case in cases {
+    invariant line == tally_of(cases[..at], outcome)
+
+    line.add(if at == 0 { " " } else { ", " })
+    line.add("{case.name} {outcome.count_for(at)}")
+    if outcome.efforts[at].is_cut_short { line.add(" (cut short)") }
+  }
+
+  line
 }

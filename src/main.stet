@@ -78,6 +78,12 @@ spec fn has_one_case_each(exercise: Template, attempt: Attempt) -> Bool {
   }
 }
 
+spec fn has_tallied(exercise: Template, attempt: Attempt) -> Bool {
+  exercise.cases.is_empty() or any report(_, message) returned _ {
+    message == ending.tally_of(exercise.cases, attempt.outcome)
+  }
+}
+
 // The last message and the exit code are true of what was found.
 spec fn has_told(generators: [Generator], attempt: Attempt, code: u8) -> Bool {
   last report(_, message) returned _ and attempt.is_told_truly(generators, code, message.bytes)
@@ -124,6 +130,7 @@ fn run(options: Options) -> u8 {
             and attempt.is_right_for(generators)
             and has_one_case_each(exercise, attempt)
             and has_printed(generators, exercise, attempt)
+            and has_tallied(exercise, attempt)
             and has_told(generators, attempt, result)
         }
       }
@@ -148,6 +155,10 @@ fn run(options: Options) -> u8 {
       :success,
       "note: {repeats.with_noun("version repeats", "versions repeat")} an earlier question",
     )
+  }
+
+  if not exercise.cases.is_empty() {
+    _ = report(:success, ending.tally(exercise.cases, attempt.outcome))
   }
 
   (exit, message) = attempt.summary()

@@ -331,6 +331,7 @@ test "each case has its own generator and its own answer" with scenarios {
 
     """
   told = """
+    exgen: cases: two 1, one 1, none 4
     exgen: 6 versions in 37 steps: there are no others
 
     """
@@ -393,6 +394,7 @@ test "a case's lines follow the shared ones, and only need values in its version
 
     """
   told = """
+    exgen: cases: flips 1, stays 1, large 0
     exgen: 2 versions in 42 steps: there are no others
 
     """
@@ -451,6 +453,7 @@ test "a case may be called whole, and a variable may be called case" with scenar
 
     """
   told = """
+    exgen: cases: whole 3, rest 1, shops 1
     exgen: 5 versions in 24 steps: there are no others
 
     """
@@ -521,6 +524,7 @@ test "the places that a case can't fill go to the others" with scenarios {
     """
   told = """
     exgen: note: 10 versions repeat an earlier question
+    exgen: cases: below 5, seven 2, above 4
     exgen: 11 versions in 96 steps: as many as were asked for
 
     """
@@ -566,6 +570,7 @@ test "a case that gets nowhere doesn't starve another, and the exit code is 4" w
     """
   told = """
     exgen: note: 3 versions repeat an earlier question
+    exgen: cases: two 0 (cut short), one 4
     exgen: 4 versions in 516 steps: as many as were asked for, but the work limit was reached, so they may favor earlier values (see --limit)
 
     """
@@ -663,6 +668,35 @@ test "only a combination that's chosen puts a key in doubt" with scenarios {
     expect ended.stderr
       == "exgen: in:6:1: cases two and big are both true for (a = 2), which the conditions allow\n"
   })
+}
+
+test "the endings go by the total, and the tally marks each case that the limit stopped"
+    with scenarios {
+  text =
+    "a in 1..3\nquestion: [[a]]\nanswer: A\ncase low: a < 2\ncase high: a > 2\ncase huge: a > 9"
+  limit_reached = "the work limit was reached, so there may be more (see --limit)"
+  (arguments, exit_code, tally, closing) = each(
+    (
+      "in --all --limit 8",
+      4,
+      "low 1, high 0 (cut short), huge 0 (cut short)",
+      "1 version in 8 steps: {limit_reached}",
+    ),
+    (
+      "in --limit 2",
+      4,
+      "low 0 (cut short), high 0 (cut short), huge 0 (cut short)",
+      "0 versions in 0 steps: {limit_reached}",
+    ),
+    (
+      "in -n 3",
+      3,
+      "low 1, high 1, huge 0",
+      "2 versions in 36 steps: there are no others, so this is fewer than were asked for",
+    ),
+  )
+
+  expect_ending(text, arguments, u8(exit_code), "exgen: cases: {tally}\nexgen: {closing}\n")
 }
 
 const fraction_text: [u8] = embed "../examples/fraction.txt"
