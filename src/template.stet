@@ -11,7 +11,8 @@ const max_variables = 1000
 const max_conditions = 10_000
 const max_cases = 20
 
-pub data Requirement { condition: Condition, line: Int }
+// Each case's generator has the shared conditions, which can fill megabytes, so they aren't copied.
+pub data Requirement { condition: Frozen<Condition>, line: Int }
 
 // A case's wording starts with the shared lines.
 pub data Case { name: Text, line: Int, condition: Condition, question: Wording, answer: Wording }
@@ -211,7 +212,7 @@ fn Template.add_requirement(edit self, take condition: Condition, line: Int) {
       @add_requirement(left, line)
       @add_requirement(right, line)
     }
-    single => @requirements.push(Requirement { condition: single, line })
+    single => @requirements.push(Requirement { condition: Frozen.of(single), line })
   }
 }
 

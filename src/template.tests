@@ -8,12 +8,13 @@ fn mistake(text: Str) -> Text {
 test "a template has variables and conditions, among comments and blank lines" {
   template = parse("\u{feff}# Sums\r\na, b in -3..3\n\n  c in 5 .. 5  # fixed\nrequire a + b = c")
   expect template.variables.map(v => "{v.name} {v.low} {v.high}") == ["a -3 3", "b -3 3", "c 5 5"]
-  expect template.requirements == [Requirement { condition: condition("a + b = c"), line: 5 }]
+  expect template.requirements
+    == [Requirement { condition: Frozen.of(condition("a + b = c")), line: 5 }]
 }
 
 test "a chain or an `and` is split into conditions of their own" {
   template = parse("a, b, c in 1..9\nrequire a < b < c and (a = 1 or b = 2 and c = 3)")
-  expect template.requirements.map(requirement => requirement.condition)
+  expect template.requirements.map(requirement => requirement.condition.value)
     == [condition("a < b"), condition("b < c"), condition("a = 1 or b = 2 and c = 3")]
 }
 
@@ -44,7 +45,7 @@ test "a condition on a line of its own is kept, or the template is refused" {
     return
   }
 
-  expect template.requirements.last()?.condition == condition("a > 5")
+  expect template.requirements.last()?.condition == Frozen.of(condition("a > 5"))
 }
 
 test "a case's wording follows the shared lines" {
