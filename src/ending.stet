@@ -41,10 +41,7 @@ spec fn counted(count: Int, noun: [u8]) -> [u8] {
 pub spec fn Attempt.is_told_truly(self, generators: [Generator], code: Int, message: [u8]) -> Bool {
   opaque
   count = @outcome.picks.size
-  misses_none = every pick: Pick {
-    if pick.is_valid_for(generators) { @outcome.picks.has(pick) }
-  }
-
+  misses_none = @outcome.misses_none(generators)
   made = counted(count, "version") + " in " + counted(@outcome.steps(), "step") + ": "
   if @outcome.is_cut_short() != (code == 4) { return false }
   match code {
@@ -63,6 +60,18 @@ pub spec fn Attempt.is_told_truly(self, generators: [Generator], code: Int, mess
     4 => @has_hit_limit()
       and message == made + "the work limit was reached, so there may be more (see --limit)"
     else => false
+  }
+}
+
+proof fn none_is_missing(outcome: Outcome, generators: [Generator]) {
+  require not outcome.is_cut_short()
+  require every case in 0..generators.size { outcome.has_run_out_of(case, generators) }
+  claim outcome.misses_none(generators)
+
+  prove every pick: Pick {
+    if pick.is_valid_for(generators) { outcome.picks.has(pick) }
+  } by {
+    prove if pick.is_valid_for(generators) { outcome.has_run_out_of(pick.case, generators) }
   }
 }
 
@@ -92,6 +101,16 @@ fn verdict(attempt: Attempt) -> (Exit, Str) {
 pub fn Attempt.summary(self) -> (Exit, Text) {
   claim every generators: List<Generator> {
     if @is_right_for(generators) { @is_told_truly(generators, result.0.code, result.1.bytes) }
+  }
+
+  prove every generators: List<Generator> {
+    if @is_right_for(generators)
+        and @outcome.picks.size != @wanted
+        and not @outcome.is_cut_short() {
+      @outcome.misses_none(generators)
+    }
+  } by {
+    none_is_missing(@outcome, generators)
   }
 
   made = "{@outcome.picks.size.with_noun("version")} in {@outcome.steps().with_noun("step")}"

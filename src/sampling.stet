@@ -27,6 +27,7 @@ pub type Sampler {
   stage: Stage,
   pool: List<List<Int>>,
 }
+  claim every values in @given { @generator.template.is_satisfied_by(values) }
   claim every values in @pool { @generator.template.is_satisfied_by(values) }
   claim if @stage == :cut_short { @work.used == @work.limit }
   claim every values: List<Int> {

@@ -63,6 +63,23 @@ spec fn are_cases_read(cases: [Case]) -> Bool {
   }
 }
 
+// A chain or an `and` counts as the conditions that it's split into.
+spec fn conditions_in(condition: Condition) -> Int {
+  claim result >= 1
+
+  if condition is :both(left, right) { conditions_in(left) + conditions_in(right) } else { 1 }
+}
+
+spec fn Template.total_conditions(self) -> Int {
+  @requirements.size + @cases.sum(case => conditions_in(case.condition))
+}
+
+spec fn Template.is_within_limits(self) -> Bool {
+  @variables.size <= 1000
+    and @requirements.size <= @total_conditions() <= 10_000
+    and @cases.size <= 20
+}
+
 pub fn parse(text: Str) -> Template {
   // No condition is dropped, added or changed on its way into the template.
   claim if succeeds {
@@ -75,9 +92,7 @@ pub fn parse(text: Str) -> Template {
   claim if succeeds { are_cases_read(result.cases) }
 
   // The planner's time and the generator's depth grow with these.
-  claim if succeeds {
-    result.variables.size <= 1000 and result.condition_count() <= 10_000 and result.cases.size <= 20
-  }
+  claim if succeeds { result.is_within_limits() }
 
   var template = Template {}
   for index, content in text.trim_prefix("\u{feff}").lines() {
@@ -85,7 +100,7 @@ pub fn parse(text: Str) -> Template {
       all_hold(template.requirements, values) == satisfy_lines_read(values)
     }
 
-    invariant are_cases_read(template.cases)
+    invariant are_cases_read(template.cases) and template.is_within_limits()
 
     line = index + 1
     template.read_line(content, line) catch failure {
@@ -131,6 +146,8 @@ fn Template.read_line(edit self, content: Str, line: Int) {
         == (all_hold(old @requirements, values) and satisfy_lines_read(values))
     }
   }
+
+  claim if succeeds and (old self).is_within_limits() { @is_within_limits() }
 
   check_is_one_line(content)
   var input = scan.new(content, scan.Comments { line: "#" })
@@ -180,21 +197,23 @@ fn Template.read_requirement(self, edit input: Scanner) -> Condition {
 
 // Reads the condition of a `require` or a `case`, unless the template has no room for it.
 fn Template.read_condition(self, edit input: Scanner) -> Condition {
+  claim if succeeds { syntax.read_condition returned result }
+  claim if succeeds { @total_conditions() + conditions_in(result) <= 10_000 }
+
   _ = input.skip_to_token()
   start = input.offset()
   condition = syntax.read_condition(edit input, @variables)
-  if @condition_count() + split_count(condition) > max_conditions {
+  earlier = @requirements.size + @cases.sum(case => split_count(case.condition))
+  if earlier + split_count(condition) > max_conditions {
     fail input.error_at(start, "a template can have at most 10,000 conditions")
   }
 
   condition
 }
 
-fn Template.condition_count(self) -> Int {
-  @requirements.size + @cases.sum(case => split_count(case.condition))
-}
-
 fn split_count(condition: Condition) -> Int {
+  claim result == conditions_in(condition)
+
   if condition is :both(left, right) { split_count(left) + split_count(right) } else { 1 }
 }
 
@@ -205,7 +224,7 @@ fn Template.add_requirement(edit self, take condition: Condition, line: Int) {
       == (all_hold(old @requirements, values) and meaning.holds(old condition, values))
   }
 
-  claim @requirements.size == old @requirements.size + split_count(old condition)
+  claim @requirements.size == old @requirements.size + conditions_in(old condition)
 
   match take condition {
     :both(left, right) => {
