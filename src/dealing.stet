@@ -44,6 +44,15 @@ pub spec fn Outcome.has_run_out_of(self, case: Int, generators: [Generator]) -> 
   }
 }
 
+// A case that has more to give is behind no later case, and at most one behind an earlier one.
+pub spec fn Outcome.is_dealt_in_turn(self, generators: [Generator]) -> Bool {
+  every case in 0..generators.size {
+    every other in 0..generators.size {
+      @count_for(other) <= @count_for(case) + Int(other < case) or @has_run_out_of(case, generators)
+    }
+  }
+}
+
 // Runs the generators in order, until the one limit is reached.
 pub fn all(generators: [Generator], limit: Size) -> Outcome {
   claim result.is_valid_for(generators)
@@ -213,14 +222,7 @@ pub fn deal(generators: [Generator], count: Int, seed: Int, limit: Size) -> Outc
     result.picks.size == count or result.has_run_out_of(case, generators)
   }
 
-  // A case that has more to give is behind no later case, and at most one behind an earlier one.
-  claim every case in 0..generators.size {
-    every other in 0..generators.size {
-      result.count_for(other) <= result.count_for(case) + Int(other < case)
-        or result.has_run_out_of(case, generators)
-    }
-  }
-
+  claim result.is_dealt_in_turn(generators)
   claim result.steps() <= limit
   claim every effort in result.efforts {
     if effort.is_cut_short { effort.steps == limit / generators.size }

@@ -17,7 +17,9 @@ pub data Attempt { wanted: Int?, limit: Size, outcome: Outcome }
 // The run didn't go past what was asked for, and only gave up on a case that had no steps left.
 pub spec fn Attempt.is_right_for(self, generators: [Generator]) -> Bool {
   @outcome.is_valid_for(generators)
-    and (if @wanted is some(count) { @outcome.picks.size <= count })
+    and (if @wanted is some(count) {
+      @outcome.picks.size <= count and @outcome.is_dealt_in_turn(generators)
+    })
     and (every case in 0..generators.size {
       @outcome.picks.size == @wanted or @outcome.has_run_out_of(case, generators)
     })

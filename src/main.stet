@@ -3,7 +3,7 @@ import cli
 import io
 import system
 import ./candidates
-import ./dealing
+import ./dealing { Outcome, Pick }
 import ./ending { Attempt, Exit }
 import ./formula
 import ./generator { Generator }
@@ -78,6 +78,17 @@ spec fn has_one_case_each(exercise: Template, attempt: Attempt) -> Bool {
   }
 }
 
+// A case is only two or more versions behind another if all of its valid combinations are there.
+spec fn is_even_mix(exercise: Template, outcome: Outcome) -> Bool {
+  every wanted: Pick {
+    every other in 0..exercise.cases.size {
+      if wanted.case < exercise.cases.size and exercise.allows(wanted.case, wanted.values) {
+        outcome.picks.has(wanted) or outcome.count_for(other) < outcome.count_for(wanted.case) + 2
+      }
+    }
+  }
+}
+
 spec fn has_tallied(exercise: Template, attempt: Attempt) -> Bool {
   exercise.cases.is_empty() or any report(_, message) returned _ {
     message == ending.tally_of(exercise.cases, attempt.outcome)
@@ -129,6 +140,7 @@ fn run(options: Options) -> u8 {
             and generator.are_for(generators, exercise)
             and attempt.is_right_for(generators)
             and has_one_case_each(exercise, attempt)
+            and (if result == 0 and not options.all { is_even_mix(exercise, attempt.outcome) })
             and has_printed(generators, exercise, attempt)
             and has_tallied(exercise, attempt)
             and has_told(generators, attempt, result)
@@ -147,6 +159,10 @@ fn run(options: Options) -> u8 {
   if options.plan { return Exit.success.code }
 
   attempt = find(generators, options)
+  prove if not options.all and not attempt.outcome.is_cut_short() {
+    is_even_mix(exercise, attempt.outcome)
+  }
+
   sheet = worksheet.fill(exercise, attempt.outcome.picks)
   prove has_one_case_each(exercise, attempt)
   io.write_stdout(sheet.text())
