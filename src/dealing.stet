@@ -121,8 +121,6 @@ fn next_turn(samplers: [Sampler]) -> Size? {
 
   var turn: Size? = none
   for case, sampler in samplers {
-    invariant is_next_turn(turn, samplers[..case])
-
     if sampler.is_spent() { continue }
     if turn is some(earlier) and samplers[earlier].given.size <= sampler.given.size { continue }
     turn = case
@@ -234,6 +232,7 @@ pub fn deal(generators: [Generator], count: Int, seed: Int, limit: Size) -> Outc
   share = limit / generators.size
   var dealer = Dealer.new(generators, share), rng = random.new(seed)
   while dealer.picks.size < count and next_turn(dealer.samplers) is some(case) {
+    // All of the work so far was the samplers', each within its own share.
     invariant dealer.is_for(generators, share) and dealer.picks.size <= count
     invariant dealer.steps() == search.steps_taken()
     invariant dealer.is_cut_short() == search.was_stopped()

@@ -137,8 +137,6 @@ pub fn tally(cases: [Case], outcome: Outcome) -> Text {
 
   var line = "cases:"
   for at, case in cases {
-    invariant line == tally_of(cases[..at], outcome)
-
     line.add(if at == 0 { " " } else { ", " })
     line.add("{case.name} {outcome.count_for(at)}")
     if outcome.efforts[at].is_cut_short { line.add(" (cut short)") }

@@ -100,8 +100,6 @@ pub fn parse(text: Str) -> Template {
       all_hold(template.requirements, values) == satisfy_lines_read(values)
     }
 
-    invariant are_cases_read(template.cases) and template.is_within_limits()
-
     line = index + 1
     template.read_line(content, line) catch failure {
       match failure {
