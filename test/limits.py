@@ -52,8 +52,20 @@ def check_shape(shape):
     expect_refused([*lines, "require x0 > 0"], 9, "10,000 conditions")
 
 
+def check_cases(variables, cases):
+    """Each case is planned with all of the shared conditions. slow/cases.sh has every limit."""
+    lines = [f"{', '.join(['x0', *NAMES[1001 - variables :]])} in 1..1"]
+    lines += ["require x0 > 0"] * (10_000 - cases)
+    lines += ["question: Q", "answer: A", *(f"case c{i}: x999 = {cases - i}" for i in range(cases))]
+    done = run(lines, "--all")
+    assert done.returncode == 0 and f"c{cases - 2} 0, c{cases - 1} 1\n" in done.stderr, done.stderr
+    assert done.stdout.endswith("\nQuestions\n\n1. Q\n   1\n\nAnswer key\n\n1. A\n   1\n")
+    expect_refused([*lines[:-1], "case last: 0 < x0 < 2"], 12, "10,000 conditions")
+
+
 with ThreadPoolExecutor(3) as pool:
     list(pool.map(check_shape, SHAPES))
+    list(pool.map(check_cases, [1000, 2], [2, 20]))
 
 # The limit is passed partway through a line, and the rest of it costs nothing.
 names = ", ".join(NAMES)

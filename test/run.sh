@@ -81,6 +81,8 @@ expect_chains 'require (%s)^2 > 0' a '+a' 1
 expect_chains 'require %s' a '<=a' 1
 expect_chains 'require %s' 'a = 1' ' and a = 1' 3
 expect_chains 'require %s' 'a = 1' ' or a = 1' 3
+expect_chains 'case long: %s' a '<=a' 1
+expect_chains 'question: Q\nanswer: A\ncase one: a = 1\ncase rival: %s < 0' a '<=a' 1
 expect_chains 'answer: [[%s]]' a '-a' 1
 expect_chains 'answer: [[1, %s: terms x, 1]]' a '+a' 1
 
