@@ -703,6 +703,7 @@ const fraction_text: [u8] = embed "../examples/fraction.txt"
 const interest_text: [u8] = embed "../examples/interest.txt"
 const linear_text: [u8] = embed "../examples/linear.txt"
 const quadratic_text: [u8] = embed "../examples/quadratic.txt"
+const roots_text: [u8] = embed "../examples/roots.txt"
 
 // The counts were worked out separately, by trying every combination in Python.
 table Example | text: [u8]     | versions: Str {
@@ -721,11 +722,22 @@ test "each example has all of its versions" with scenarios {
   })
 }
 
+test "thirty quadratics have ten of each kind, however rare" with scenarios {
+  with_template(roots_text.utf8_lossy(), () => {
+    expect run_command("in --all").stderr
+      .starts_with("exgen: cases: two 10496, one 53, none 4580\n")
+    picked = run_command("in -n 30")
+    expect picked.exit_code == 0
+    expect picked.stderr.starts_with("exgen: cases: two 10, one 10, none 10\n")
+    expect run_command("in -n 30") == picked and run_command("in -n 30 --seed 2") != picked
+  })
+}
+
 // A changed byte is most likely to get past the reader if it's one that templates use.
 const template_bytes = "0123456789abrs+-*/^()=<>!,.:#[] \né"
 
 test "a damaged template is refused or runs, and never panics" (edits: List<(u16, u8?)>) {
-  var text = copy quadratic_text
+  var text = copy each(quadratic_text, roots_text)
   for (position, replacement) in edits.first_items(3) {
     at = Int(position) % text.size
     if replacement is some(choice) {
@@ -736,9 +748,9 @@ test "a damaged template is refused or runs, and never panics" (edits: List<(u16
   }
 
   exercise = template.parse(text.utf8_lossy()) catch Mistake(_) { return }
-  generator = planner.compile(exercise)
-  expect listing.text(generator).contains("yield")
-  _ = worksheet.fill(exercise, dealing.deal([generator], 3, 1, 500).picks) catch Mistake(_) {
+  generators = planner.compile_cases(exercise)
+  expect listing.with_headings(generators, exercise.cases).contains("yield")
+  _ = worksheet.fill(exercise, dealing.deal(generators, 3, 1, 500).picks) catch Mistake(_) {
     return
   }
 }
