@@ -39,7 +39,7 @@ None.
   fraction is reduced. The estimate can be too high for a base, or for an exponent that uses a
   variable twice or has `^`, `mod`, `gcd` or `lcm` in it.
 - Brackets, signs and `not` can nest about 200 deep, and a decimal can be padded to 255 places.
-- A `require` line or a blank can have at most 10,000 numbers and words.
+- A `require` line, a case's condition or a blank can have at most 10,000 numbers and words.
 - A chain or an `and` that's inside an `or` or a `not` isn't split, so it adds nothing to the count
   of conditions.
 - If a chosen combination leaves a blank with no value, or a decimal would need rounding, that's a

@@ -53,6 +53,40 @@ In a generator, a `require` that fails moves on to the loop's next value. A calc
 shows its checks for a zero divisor and a remainder, as `out/exgen examples/linear.txt --plan` does.
 There `let x be each of …` is a loop over all the steps that follow.
 
+## Cases
+An exercise with several kinds of answer can have up to 20 cases. This is examples/roots.txt:
+
+```
+# An even mix of quadratics with two real roots, one and none.
+a in 1..9
+b, c in -20..20
+question: How many real roots has [[a, b, c: terms x^2, x, 1]] = 0?
+
+case two: b^2 > 4*a*c
+answer: Two
+case one: b^2 = 4*a*c
+answer: One, x = [[-b / (2*a)]]
+case none: b^2 < 4*a*c
+answer: None
+```
+
+Everything before the first case is shared, and all declarations and `require` lines go there. A
+case's `question:` and `answer:` lines follow the shared ones in its own versions, so their blanks
+only need values there. Each case needs a question and an answer, shared or its own.
+
+A valid combination satisfies the shared conditions and makes a case true. It's a mistake if one
+that's chosen makes two cases true, and then no questions are printed.
+
+Each case has its own generator, so a rare one is solved for. `--all` runs them in order, within the
+one limit. `--count` deals its places to the cases in turn, skips any for which no more can be
+found, and shuffles the list. There each case has an equal share of the limit. If the limit stops
+any case, the exit code is 4, even if the others make up the number. A tally comes before the
+closing message:
+
+```
+exgen: cases: two 5, one 0 (cut short), none 5
+```
+
 ## Options
 | Option | Meaning |
 |-|-|
@@ -80,11 +114,13 @@ each, and 8 for each variable.
 | `a, b in -9..9` | Declares variables, before they're used. A range includes both ends. |
 | `require CONDITION` | Every version has to satisfy this. |
 | `question: TEXT`, `answer: TEXT` | The wording. Repeat one for more lines. |
+| `case NAME: CONDITION` | Starts a case. Its name can be any word that no other case has. |
 | `# …` | A comment, anywhere but in the wording. |
 
-A template can have at most 1,000 variables and 10,000 conditions. A chain or an `and` counts as the
-conditions that it's split into. One more of either is a mistake, also with `--plan`. At both
-limits, planning takes a few seconds, and longer if the conditions fill megabytes.
+A template can have at most 1,000 variables and 10,000 conditions, including its cases'. A chain or
+an `and` counts as the conditions that it's split into. One more of either is a mistake, also with
+`--plan`. At both limits, planning takes a few seconds for each case, and longer if the conditions
+fill megabytes.
 
 An **expression** has whole numbers, exact decimals such as `0.25`, variables, `+ - * / ^ mod`,
 brackets, and `abs`, `gcd`, `lcm`, `min` and `max`. `/` gives an exact fraction. `a mod b` is the
@@ -119,9 +155,10 @@ don't say that a run can't crash or run out of memory.
 ### Proved
 **Conditions.** src/meaning.stet defines what one means.
 - Splitting a chain or an `and` drops, adds and changes no condition.
-- A template that was read has at most 1,000 variables and 10,000 conditions.
+- A template that was read has at most 1,000 variables, 10,000 conditions and 20 cases.
 - A number's digits give its exact value, with or without a point.
-- Every combination is within your ranges and satisfies all of your conditions, in exact arithmetic.
+- Every combination is within your ranges and satisfies all of your shared conditions and its
+  case's, in exact arithmetic.
 - No combination is returned twice, and a complete run finds every valid one. That holds whichever
   order the planner chooses.
 - A calculation gives just the values in the variable's range that solve its rearranged equation.
@@ -132,9 +169,10 @@ don't say that a run can't crash or run out of memory.
   a / b. It has no value just if b is 0.
 
 **Questions and answers.** src/reading.stet defines what a written number or sum means.
-- Without `--plan`, a template that was read is run, unless it has no question or no answer.
-- When a generator is run and the exit code is 0, 3 or 4, it's followed by just the questions and
-  answers for what it found. The two with the same number come from the same combination.
+- Without `--plan`, a template that was read is run, unless it or a case has no question or no
+  answer.
+- When the generators are run and the exit code is 0, 3 or 4, they're followed by just the questions
+  and answers for what they found. The two with the same number come from the same combination.
 - A plain or a bracketed blank reads back as its exact value, in lowest terms.
 - A decimal reads back as its exact value, with the places that you asked for. It's only refused if
   it has no value or would have to be rounded.
@@ -142,13 +180,24 @@ don't say that a run can't crash or run out of memory.
   proof takes a unit to be one factor, and only knows the digits 0 to 9. Reading a unit, and
   bracketing one such as `x + 1` or `½x`, are only tested.
 
+**Cases.**
+- Each version has the question and answer of the only case that its numbers make true. Which lines
+  of the template belong to that case is only tested.
+- With `--count` and exit code 0, a case is two or more versions behind another only if it has no
+  more valid combinations. A case with more to give that wasn't cut short is behind no later case.
+- The tally gives each case's name and the true number of its versions that were printed.
+- Some case is marked as cut short just if the limit stopped a search. With `--count`, each that's
+  marked has used its equal share. With `--all`, each that isn't marked has all of its combinations.
+
 **The limit and the ending.**
 - Each test, calculation and further value of a loop is counted, and the count never passes the
-  limit. That bounds steps, and not time: reading, planning and printing aren't counted.
+  limit. That bounds steps, and not time: reading, planning, checking for a second true case and
+  printing aren't counted.
 - The closing message and the exit code only say that there are no others, or none at all, if no
   valid combination is missing. Any other run that falls short of what you asked for ends with 4,
-  says that the limit was reached, and has used every step. The exceptions are a blank that can't be
-  filled and output that can't be written, which end the run with 1 or 2 instead.
+  says that the limit was reached, and has used every step, or with `--count` a case's whole share.
+  The exceptions are a blank that can't be filled, a combination that makes two cases true and
+  output that can't be written, which end the run with 1 or 2 instead.
 - Exit code 0 means that the limit stopped no search, and 4 that it did. If it stopped the search
   that `--count` picks from, the message says so and the code is 4, even with enough versions.
 - The message gives the true numbers of versions and steps. Its proof stops where it's handed over
@@ -168,8 +217,12 @@ don't say that a run can't crash or run out of memory.
 - That the wording is read as it was written, and that blanks look tidy, with no `1x` or needless
   zeros. test/wording.py reads back random wording of several lines, in every style, with units
   that are made up at random. src/units.tests does the same for brackets around nested LaTeX.
+- That a case gets the generator that a `require` would, under its own heading, that `--all` keeps
+  the cases' order, and that just the right cases are marked as cut short. test/cases.py compares
+  random templates with brute force, and with each case run alone.
 - That the plan is a quick one, and that each test runs as early as it can.
 - That a template at both limits runs in good time, and that a larger one is told which line passed
-  the limit. test/limits.py tries many shapes.
-- That random picks vary, that an enormous power or formula is refused and a small one isn't, and
-  the messages for mistakes.
+  the limit. test/limits.py tries many shapes, and slow/cases.sh, which is run by hand, adds 20
+  cases.
+- That random picks vary and cases are shuffled, that an enormous power or formula is refused and a
+  small one isn't, and the messages for mistakes.
