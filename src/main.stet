@@ -100,10 +100,17 @@ spec fn has_told(generators: [Generator], attempt: Attempt, code: u8) -> Bool {
   last report(_, message) returned _ and attempt.is_told_truly(generators, code, message.bytes)
 }
 
+spec fn is_unworded(exercise: Template) -> Bool {
+  if exercise.cases.is_empty() {
+    return exercise.question.is_empty() or exercise.answer.is_empty()
+  }
+
+  any case in exercise.cases { case.question.is_empty() or case.answer.is_empty() }
+}
+
 // Returns what to tell the author, if the template or a case has no question or no answer.
 fn missing_wording(exercise: Template, file: Str) -> Text? {
-  claim (result is none)
-    == every case in 0..exercise.case_count() { not exercise.lacks_wording(case) }
+  claim (result is not none) == is_unworded(exercise)
 
   needs = "needs `question:` and `answer:` lines"
   if exercise.cases.is_empty() and exercise.lacks_wording(0) { return "{file}: a template {needs}" }
@@ -132,7 +139,7 @@ fn run(options: Options) -> u8 {
   // Otherwise what's printed is a right run of it.
   claim if succeeds and not options.plan {
     any template.parse(_) returned exercise {
-      if any case in 0..exercise.case_count() { exercise.lacks_wording(case) } {
+      if is_unworded(exercise) {
         result == 1 and not find called
       } else {
         any find(generators, asked) returned attempt {
@@ -181,6 +188,9 @@ fn run(options: Options) -> u8 {
 
   prove has_tallied(exercise, attempt)
   (exit, message) = attempt.summary()
+
+  // This is why exit code 0 means an even mix.
+  prove if exit.code == 0 { not attempt.outcome.is_cut_short() }
   report(exit, message)
 }
 

@@ -113,7 +113,11 @@ pub fn parse(text: Str) -> Template {
 }
 
 // A template without cases counts as one.
-pub fn Template.case_count(self) -> Size { max(@cases.size, 1) }
+pub fn Template.case_count(self) -> Size {
+  claim result == if @cases.is_empty() { 1 } else { @cases.size }
+
+  max(@cases.size, 1)
+}
 
 // The conditions that the template would have if this case's line were a `require`, and the other
 // cases weren't there.
@@ -126,6 +130,20 @@ pub fn Template.narrowed_to(self, case: Size) -> Template {
 }
 
 pub fn Template.wording(self, side: Side, case: Int) -> read Wording {
+  claim if @cases.is_empty() {
+    result == match side {
+      :question => @question
+      :answer => @answer
+    }
+  }
+
+  claim if 0 <= case < @cases.size {
+    result == match side {
+      :question => @cases[case].question
+      :answer => @cases[case].answer
+    }
+  }
+
   if @cases.get(case) is some(own) {
     if side == :question { own.question } else { own.answer }
   } else {
