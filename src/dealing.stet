@@ -15,7 +15,13 @@ pub data Effort { steps: Size, is_cut_short: Bool }
 // The picks are in the order that they're printed in, and there's an effort for each case.
 pub data Outcome { picks: List<Pick>, efforts: List<Effort> }
 
-pub fn Outcome.steps(self) -> Int { @efforts.sum(effort => effort.steps) }
+pub spec fn Outcome.steps(self) -> Int { @efforts.sum(effort => effort.steps) }
+
+pub fn Outcome.total_steps(self) -> Int {
+  claim result == @steps()
+
+  @efforts.sum(effort => effort.steps)
+}
 
 pub fn Outcome.is_cut_short(self) -> Bool { @efforts.any(effort => effort.is_cut_short) }
 

@@ -52,5 +52,5 @@ test "a full run takes the cases in order, until the one limit is reached" {
 
   stopped = all(generators, 15)
   expect counts(stopped) == [2, 1, 0] and cut_short(stopped) == [false, true, true]
-  expect stopped.steps() == 15
+  expect stopped.total_steps() == 15
 }

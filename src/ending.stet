@@ -115,7 +115,7 @@ pub fn Attempt.summary(self) -> (Exit, Text) {
     none_is_missing(@outcome, generators)
   }
 
-  made = "{@outcome.picks.size.with_noun("version")} in {@outcome.steps().with_noun("step")}"
+  made = "{@outcome.picks.size.with_noun("version")} in {@outcome.total_steps().with_noun("step")}"
   (exit, reason) = verdict(self)
   (exit, "{made}: {reason}")
 }

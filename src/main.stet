@@ -166,6 +166,10 @@ fn run(options: Options) -> u8 {
   if options.plan { return Exit.success.code }
 
   attempt = find(generators, options)
+
+  // These two keep the search for the last claim short.
+  prove not is_unworded(exercise) and generator.are_for(generators, exercise)
+  prove attempt.is_right_for(generators)
   prove if not options.all and not attempt.outcome.is_cut_short() {
     is_even_mix(exercise, attempt.outcome)
   }
