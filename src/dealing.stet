@@ -69,6 +69,7 @@ pub fn all(generators: [Generator], limit: Size) -> Outcome {
 
   var work = Work.new(limit), outcome = Outcome { picks: [], efforts: [] }
   for case, generator in generators {
+    // The earlier cases are done, and each that was cut short left no steps for the rest.
     invariant outcome.is_full_run_of(generators, case)
     invariant work.limit == limit and outcome.steps() == work.used == search.steps_taken()
     invariant outcome.is_cut_short() == search.was_stopped()

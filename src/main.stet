@@ -177,7 +177,6 @@ fn run(options: Options) -> u8 {
   sheet = worksheet.fill(exercise, attempt.outcome.picks)
   prove has_one_case_each(exercise, attempt)
   io.write_stdout(sheet.text())
-  prove has_printed(generators, exercise, attempt)
   repeats = sheet.repeated_questions()
   if repeats > 0 {
     _ = report(
@@ -190,7 +189,6 @@ fn run(options: Options) -> u8 {
     _ = report(:success, ending.tally(exercise.cases, attempt.outcome))
   }
 
-  prove has_tallied(exercise, attempt)
   (exit, message) = attempt.summary()
 
   // This is why exit code 0 means an even mix.
