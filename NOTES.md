@@ -1,12 +1,15 @@
 # Notes
 
 ## Open questions about the spec
-None.
+- Should `--set` take a value outside the variable's declared range, as in `--set a=7` with
+  `a in 2..5`? Its ticket says to run the template as if the range were `7..7`, and doesn't list that
+  as a wrong option. But those versions would break rule 1, so it's refused as a wrong option, also
+  with `--plan`. To allow the value, widen the range in the template.
 
 ## Rules that must always hold
 1. Every version satisfies all of my ranges, my shared conditions and its case's, in exact
    arithmetic: nothing is rounded and nothing overflows.
-2. A run that says it's complete has found every valid combination.
+2. A run that says it's complete has found every valid combination that has the values that I set.
 3. No combination is given to me twice.
 4. A variable is calculated by division only after checks for a zero divisor and a remainder.
 5. A run never takes more steps than my work limit, and tells me if that cut it short.
@@ -14,8 +17,9 @@ None.
 7. Exit code 0 means that the work limit neither cut my versions short nor narrowed the choice.
 8. Each version's question and answer are those of the only case that its numbers make true.
 9. With `--count` and exit code 0, a case is two or more versions behind another only if it has no
-   more valid combinations.
+   more valid combinations with the values that I set.
 10. The tally of the cases is true of the versions that were printed.
+11. Every version has the values that I set.
 
 ## Other rules
 - A comparison that divides by zero is neither true nor false, and a combination is valid only if
@@ -70,3 +74,9 @@ None.
 - With `--count`, a case is only searched when its turn comes. So one that gets no turn shows 0 in
   the tally, and isn't cut short.
 - The tally's numbers have no commas in them, since commas separate its cases.
+- A setting's value may have leading zeros or be `-0`. It can't have a `+`, and there are no spaces
+  around its `=`. Whatever follows `--set` is taken for a setting, even if it starts with a dash.
+- A template's text is judged by its declared ranges, so `--set` doesn't get a refused power through.
+- Only one wrong setting is reported. One that's badly written or repeated is found before the
+  template is read. An unknown name or a value out of range comes after mistakes in the template's
+  text, including a missing question or answer.
