@@ -11,6 +11,7 @@ import ./listing
 import ./meaning
 import ./planner
 import ./search
+import ./setting { WrongSetting }
 import ./template { Mistake, Template }
 import ./worksheet
 
@@ -25,11 +26,12 @@ data Options {
   all: Bool,                 // make every version, in the generator's order
   seed: Int = 1,             // another seed picks other versions
   limit: Size = 10_000_000,  // the most steps that the generator may take
+  set: List<cli.AnyText>,    // give a variable this value in every version
   plan: Bool,                // print the generator, and don't run it
 } where not (all and count is not none), "--count can't be used with --all"
 
 Options is cli.Cli {
-  file as "TEMPLATE", count as "-n --count", limit as "--limit STEPS"
+  file as "TEMPLATE", count as "-n --count", limit as "--limit STEPS", set as "--set NAME=VALUE"
 }
 
 fn report(exit: Exit, message: Str) -> u8 {
@@ -156,11 +158,13 @@ fn run(options: Options) -> u8 {
     }
   }
 
-  exercise = template.parse(io.read_text(options.file.path()))
-  if not options.plan and missing_wording(exercise, options.file.text()) is some(message) {
+  settings = setting.read_all(options.set.map(typed => typed.text()))
+  written = template.parse(io.read_text(options.file.path()))
+  if not options.plan and missing_wording(written, options.file.text()) is some(message) {
     return report(:mistake, message)
   }
 
+  exercise = setting.apply(settings, written)
   generators = planner.compile_cases(exercise)
   io.write_stdout(listing.with_headings(generators, exercise.cases))
   if options.plan { return Exit.success.code }
@@ -208,6 +212,7 @@ fn main() -> u8 {
   run(options) catch failure {
     match failure {
       Mistake(e) => report(:mistake, "{options.file.text()}:{e.line}:{e.column}: {e.message}")
+      WrongSetting(e) => report(:cannot_run, "--set \"{e.typed}\": {e.problem}")
       io.Error(e) => report(:cannot_run, "{e}")
     }
   }
