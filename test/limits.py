@@ -63,9 +63,19 @@ def check_cases(variables, cases):
     expect_refused([*lines[:-1], "case last: 0 < x0 < 2"], 12, "10,000 conditions")
 
 
+def check_settings(shape):
+    """With every variable set, ranges of any width take no more work."""
+    lines = [f"{', '.join(NAMES)} in -1000000000..1000000000"]
+    lines += [f"require {text}" for text in SHAPES[shape]]
+    done = run(lines, "--all", "--limit", "11000", *(f"--set={name}=1" for name in reversed(NAMES)))
+    assert done.returncode == 0, (shape, done.stderr)
+    assert done.stdout.endswith("\nQuestions\n\n1. 1\n\nAnswer key\n\n1. 1\n"), shape
+
+
 with ThreadPoolExecutor(3) as pool:
     list(pool.map(check_shape, SHAPES))
     list(pool.map(check_cases, [1000, 2], [2, 20]))
+    list(pool.map(check_settings, ["chains", "equations with a hub"]))
 
 # The limit is passed partway through a line, and the rest of it costs nothing.
 names = ", ".join(NAMES)
