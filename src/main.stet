@@ -11,7 +11,7 @@ import ./listing
 import ./meaning
 import ./planner
 import ./search
-import ./setting { WrongSetting }
+import ./setting { Settings, WrongSetting }
 import ./template { Mistake, Template }
 import ./worksheet
 
@@ -33,6 +33,8 @@ data Options {
 Options is cli.Cli {
   file as "TEMPLATE", count as "-n --count", limit as "--limit STEPS", set as "--set NAME=VALUE"
 }
+
+fn Options.settings(self) -> List<Text> { @set.map(typed => typed.text()) }
 
 fn report(exit: Exit, message: Str) -> u8 {
   claim result == exit.code and io.report(code: exit.code) called
@@ -91,6 +93,24 @@ spec fn is_even_mix(exercise: Template, outcome: Outcome) -> Bool {
   }
 }
 
+// The author's own ranges and conditions allow it, and it has the values that were set.
+spec fn is_asked_for(pick: Pick, written: Template, settings: Settings) -> Bool {
+  pick.case < written.case_count()
+    and written.allows(pick.case, pick.values)
+    and setting.are_met(settings, written.variables, pick.values)
+}
+
+// Every version is one that was asked for, and if the run says that there are no others, none is
+// missing.
+spec fn keeps_to(settings: Settings, written: Template, attempt: Attempt, code: u8) -> Bool {
+  (every pick in attempt.outcome.picks { is_asked_for(pick, written, settings) })
+    and if code == 3 or (code == 0 and attempt.wanted is none) {
+      every pick: Pick {
+        if is_asked_for(pick, written, settings) { attempt.outcome.picks.has(pick) }
+      }
+    }
+}
+
 spec fn has_tallied(exercise: Template, attempt: Attempt) -> Bool {
   exercise.cases.is_empty() or any report(_, message) returned _ {
     message == ending.tally_of(exercise.cases, attempt.outcome)
@@ -137,33 +157,43 @@ fn run(options: Options) -> u8 {
     (result == 0) == every search.run(_, _) returned outcome { outcome.is_complete }
   }
 
-  // A template that was read is only turned away if it or a case has no question or no answer.
-  // Otherwise what's printed is a right run of it.
+  // Unless the run fails, a template that was read is only turned away if it or a case has no
+  // question or no answer. Otherwise what's printed is a right run of it, with the values that were
+  // set.
   claim if succeeds and not options.plan {
-    any template.parse(_) returned exercise {
-      if is_unworded(exercise) {
+    any template.parse(_) returned written {
+      if is_unworded(written) {
         result == 1 and not find called
       } else {
-        any find(generators, asked) returned attempt {
-          identical(asked, options)
-            and generator.are_for(generators, exercise)
-            and attempt.is_right_for(generators)
-            and has_one_case_each(exercise, attempt)
-            and (if result == 0 and not options.all { is_even_mix(exercise, attempt.outcome) })
-            and has_printed(generators, exercise, attempt)
-            and has_tallied(exercise, attempt)
-            and has_told(generators, attempt, result)
+        any setting.apply(settings, _) returned exercise {
+          setting.are_read_from(settings, options.settings())
+            and setting.are_allowed(settings, written.variables)
+            and setting.is_applied(settings, written, exercise)
+            and any find(generators, asked) returned attempt {
+              identical(asked, options)
+                and generator.are_for(generators, exercise)
+                and attempt.is_right_for(generators)
+                and keeps_to(settings, written, attempt, result)
+                and has_one_case_each(exercise, attempt)
+                and (if result == 0 and not options.all { is_even_mix(exercise, attempt.outcome) })
+                and has_printed(generators, exercise, attempt)
+                and has_tallied(exercise, attempt)
+                and has_told(generators, attempt, result)
+            }
         }
       }
     }
   }
 
-  settings = setting.read_all(options.set.map(typed => typed.text()))
+  claim if fails WrongSetting(_) { io.write_stdout never called }
+
+  settings = setting.read_all(options.settings())
   written = template.parse(io.read_text(options.file.path()))
   if not options.plan and missing_wording(written, options.file.text()) is some(message) {
     return report(:mistake, message)
   }
 
+  spec original = written
   exercise = setting.apply(settings, written)
   generators = planner.compile_cases(exercise)
   io.write_stdout(listing.with_headings(generators, exercise.cases))
@@ -174,6 +204,10 @@ fn run(options: Options) -> u8 {
   // These two keep the search for the last claim short.
   prove not is_unworded(exercise) and generator.are_for(generators, exercise)
   prove attempt.is_right_for(generators)
+  prove every pick: Pick {
+    pick.is_valid_for(generators) == is_asked_for(pick, original, settings)
+  }
+
   prove if not options.all and not attempt.outcome.is_cut_short() {
     is_even_mix(exercise, attempt.outcome)
   }
@@ -197,6 +231,7 @@ fn run(options: Options) -> u8 {
 
   // This is why exit code 0 means an even mix.
   prove if exit.code == 0 { not attempt.outcome.is_cut_short() }
+  prove keeps_to(settings, original, attempt, exit.code)
   report(exit, message)
 }
 
@@ -207,6 +242,7 @@ fn main() -> u8 {
   // A failure is never passed off as the end of a run.
   claim every run(_) returned code { result == code }
   claim if run failed _ { result == 1 or result == 2 }
+  claim if run failed WrongSetting(_) { result == 2 }
 
   options = cli.read<Options>("exgen") catch e { return cli.report(e) }
   run(options) catch failure {
