@@ -87,6 +87,19 @@ closing message:
 exgen: cases: two 5, one 0 (cut short), none 5
 ```
 
+## Setting a variable
+`out/exgen examples/quadratic.txt --set a=1` makes only versions in which a is 1. It prints and runs
+the generator that the template would get with `a in 1..1`, so no work goes on other values. Any
+variable can be set, even one that would be calculated, and you can repeat the option for others.
+
+The closing message, the tally and the exit code then go by the combinations that have those values.
+If the conditions allow none, the exit code is 3.
+
+A value is a whole number in digits, perhaps with a minus sign. **It has to be within the variable's
+declared range**, since every version satisfies your ranges. Any other value is a wrong option, and
+so is a name that isn't declared or is set twice. Then the message quotes the setting, and nothing
+goes to standard output.
+
 ## Options
 | Option | Meaning |
 |-|-|
@@ -94,6 +107,7 @@ exgen: cases: two 5, one 0 (cut short), none 5
 | `--seed N` | Pick other ones. The same template and options always give the same output. |
 | `--all` | Make every version, in the generator's order. |
 | `--limit STEPS` | Take at most this many steps. The default, 10,000,000, takes a second or so with ordinary numbers. A step is a value that a loop tries, a calculation or a test. |
+| `--set NAME=VALUE` | Give a variable this value in every version. Repeat it to set several. |
 | `--plan` | Print the generator, and don't run it. |
 
 A line on standard error says how the run ended, and so does the exit code. With 3 or 4, the
@@ -150,7 +164,8 @@ NOTES.md has the finer rules.
 
 ## What's proved, and what's tested
 The proofs run from the conditions and wording as they were read to the text that's printed. They
-don't say that a run can't crash or run out of memory.
+don't say that a run can't crash or run out of memory. With `--set`, a combination only counts as
+valid here if it has the values that you set.
 
 ### Proved
 **Conditions.** src/meaning.stet defines what one means.
@@ -170,7 +185,7 @@ don't say that a run can't crash or run out of memory.
 
 **Questions and answers.** src/reading.stet defines what a written number or sum means.
 - Without `--plan`, a template that was read is run, unless it or a case has no question or no
-  answer.
+  answer, or a setting is wrong.
 - When the generators are run and the exit code is 0, 3 or 4, they're followed by just the questions
   and answers for what they found. The two with the same number come from the same combination.
 - A plain or a bracketed blank reads back as its exact value, in lowest terms.
@@ -188,6 +203,14 @@ don't say that a run can't crash or run out of memory.
 - The tally gives each case's name and the true number of its versions that were printed.
 - Some case is marked as cut short just if the limit stopped a search. With `--count`, each that's
   marked has used its equal share. With `--all`, each that isn't marked has all of its combinations.
+
+**Settings.**
+- Every version has the values that you typed, and is still within the ranges that you declared.
+- If a run says that there are no others, or none at all, no valid combination with those values is
+  missing.
+- A setting is refused just if it isn't NAME=VALUE with a whole number in digits, repeats a name,
+  names no variable or is outside the variable's range. Then the exit code is 2, and no generator or
+  question is printed.
 
 **The limit and the ending.**
 - Each test, calculation and further value of a loop is counted, and the count never passes the
@@ -220,6 +243,9 @@ don't say that a run can't crash or run out of memory.
 - That a case gets the generator that a `require` would, under its own heading, that `--all` keeps
   the cases' order, and that just the right cases are marked as cut short. test/cases.py compares
   random templates with brute force, and with each case run alone.
+- That `--set` gives just the generator and the steps that the range `VALUE..VALUE` would, and that a
+  wrong setting is quoted. test/settings.py compares random templates with brute force, and with
+  copies whose ranges are edited.
 - That the plan is a quick one, and that each test runs as early as it can.
 - That a template at both limits runs in good time, and that a larger one is told which line passed
   the limit. test/limits.py tries many shapes, and slow/cases.sh, which is run by hand, adds 20

@@ -201,7 +201,7 @@ fn run(options: Options) -> u8 {
 
   attempt = find(generators, options)
 
-  // These two keep the search for the last claim short.
+  // These keep the search for the last claim short.
   prove not is_unworded(exercise) and generator.are_for(generators, exercise)
   prove attempt.is_right_for(generators)
   prove every pick: Pick {
