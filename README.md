@@ -163,9 +163,12 @@ and around a unit whose leading digit is inside a command, such as `\mathbf{2a}`
 NOTES.md has the finer rules.
 
 ## What's proved, and what's tested
-The proofs run from the conditions and wording as they were read to the text that's printed. They
-don't say that a run can't crash or run out of memory. With `--set`, a combination only counts as
-valid here if it has the values that you set.
+The proofs start once your template and options have been read, and end at the questions and answers
+that are printed. For the tally and the closing message, they end just before the text is written to
+standard error. They don't say that a run will find anything within the limit, or that it can't
+crash or run out of memory.
+
+With `--set`, a combination only counts as valid here if it has the values that you set.
 
 ### Proved
 **Conditions.** src/meaning.stet defines what one means.
@@ -184,49 +187,50 @@ valid here if it has the values that you set.
   a / b. It has no value just if b is 0.
 
 **Questions and answers.** src/reading.stet defines what a written number or sum means.
-- Without `--plan`, a template that was read is run, unless it or a case has no question or no
-  answer, or a setting is wrong.
-- When the generators are run and the exit code is 0, 3 or 4, they're followed by just the questions
-  and answers for what they found. The two with the same number come from the same combination.
+- Without `--plan`, exit code 0, 3 or 4 means that the generators were run. They're followed by just
+  the questions and answers for what they found, and the two with the same number come from the same
+  combination.
 - A plain or a bracketed blank reads back as its exact value, in lowest terms.
 - A decimal reads back as its exact value, with the places that you asked for. It's only refused if
   it has no value or would have to be rounded.
-- A sum of terms shows each term that isn't zero, with its exact coefficient and its own unit. The
-  proof takes a unit to be one factor, and only knows the digits 0 to 9. Reading a unit, and
-  bracketing one such as `x + 1` or `½x`, are only tested.
+- A sum of terms shows each term that isn't zero, with its exact coefficient and its own unit. That
+  a unit such as `x + 1` or `½x` gets the brackets that it needs is only tested. Some don't, such as
+  `\(x + 1\)` and `$2^x$`, and then the sum reads as another value (see REVIEWS.md).
 
 **Cases.**
-- Each version has the question and answer of the only case that its numbers make true. Which lines
-  of the template belong to that case is only tested.
-- With `--count` and exit code 0, a case is two or more versions behind another only if it has no
-  more valid combinations. A case with more to give that wasn't cut short is behind no later case.
+- Each version has the question and answer of the only case that its numbers make true. Two cases
+  may still overlap on numbers that weren't picked. Which lines of the template belong to a case is
+  only tested.
+- With `--count` and exit code 0, the cases are evenly mixed. A case that still has unused valid
+  combinations gets at least as many versions as each later case, and at most one fewer than each
+  earlier one.
 - The tally gives each case's name and the true number of its versions that were printed.
-- Some case is marked as cut short just if the limit stopped a search. With `--count`, each that's
-  marked has used its equal share. With `--all`, each that isn't marked has all of its combinations.
+- If the limit stopped a search, at least one case is marked as cut short, and otherwise none is.
+  With `--count`, a marked case has used its whole share of the limit. With `--all`, an unmarked one
+  has all of its combinations.
 
 **Settings.**
 - Every version has the values that you typed, and is still within the ranges that you declared.
 - If a run says that there are no others, or none at all, no valid combination with those values is
   missing.
-- A setting is refused just if it isn't NAME=VALUE with a whole number in digits, repeats a name,
-  names no variable or is outside the variable's range. Then the exit code is 2, and no generator or
-  question is printed.
+- A setting is refused if it isn't NAME=VALUE with a whole number in digits, repeats a name, names
+  no variable or is outside the variable's range. Then the exit code is 2, and no generator or
+  question is printed. Every other setting is accepted.
 
 **The limit and the ending.**
 - Each test, calculation and further value of a loop is counted, and the count never passes the
   limit. That bounds steps, and not time: reading, planning, checking for a second true case and
   printing aren't counted.
 - The closing message and the exit code only say that there are no others, or none at all, if no
-  valid combination is missing. Any other run that falls short of what you asked for ends with 4,
+  valid combination is missing.
+- Any other run that falls short of what you asked for ends with 4, unless it fails with 1 or 2. It
   says that the limit was reached, and has used every step, or with `--count` a case's whole share.
-  The exceptions are a blank that can't be filled, a combination that makes two cases true and
-  output that can't be written, which end the run with 1 or 2 instead.
 - Exit code 0 means that the limit stopped no search, and 4 that it did. If it stopped the search
   that `--count` picks from, the message says so and the code is 4, even with enough versions.
-- The message gives the true numbers of versions and steps. Its proof stops where it's handed over
-  to be put on standard error.
+- The message gives the true numbers of versions and steps.
 
 ### Checked on every run
+If either of these were false, the command would crash, and not print a wrong answer.
 - The planner's order sets each variable once, from variables that are already known.
 - The divisions that reduce a fraction or make a decimal leave no remainder.
 
@@ -234,6 +238,8 @@ valid here if it has the values that you set.
 - Reading the options, and a template's text: its ranges, names, operators, precedence and blanks,
   and which digits make up a number. test/reference.py compares random templates with brute force,
   and writes them with chains and few brackets.
+- That a run only fails with 1 or 2 for a real fault, such as a missing answer, a blank that can't
+  be filled, two true cases or output that can't be written.
 - That the printed generator's text says what it does, with its checks for a zero divisor and a
   remainder. test/reference.py runs it as a program, counts its steps, and checks that `--limit`
   stops at the same place.
