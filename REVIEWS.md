@@ -74,3 +74,83 @@ The first five are gaps that README.md or NOTES.md already names. I tried each.
   promises even odds.
 - **The comma of LaTeX's thin space `\,` ends a unit.** So `[[a, b: terms \,dx, \,dy]]` is refused,
   with "expected a unit for each value".
+
+## 2027-01-09, second review, of c4ae903
+I looked mostly at the planner, which the review above didn't: about 35 exercises of up to 1,000
+variables, and 400 random ones that were each written in two equivalent ways. I also tried about 110
+odd lines and blanks, very long wording, 15-digit exponents, a full disk, the memory that `--count`
+takes, and the spread of picks and shuffles over 1,000 seeds. I saw no invalid version, false "no
+others" or crash. I found three bugs. In each, an easy exercise uses up the limit, so the command
+does warn and exit with 4. The two bugs above are still open.
+
+### Bugs
+**3. "The answer is a multiple of 5" can stop the answer from being calculated.** Run this with no
+options:
+
+```
+a, b, c, d, e in 1..100
+s in 1..1000000
+require s = a^2 + b^2 + c^2 + d^2 + e^2
+require s mod 5 = 0
+question: Add the squares of [[a]], [[b]], [[c]], [[d]] and [[e]].
+answer: [[s]]
+```
+
+- The right answer is ten versions and exit code 0, since one choice of a to e in five is valid.
+  Writing the same condition as `whole(s / 5)` gives that in 357 steps.
+- The program loops over s, calculates nothing, and finds 2 versions in 10,000,000 steps.
+- It's common. Of 400 random sums and products with `t mod k = 0`, 31 ended with 4 where
+  `whole(t / k)` ended with 0, and none went the other way.
+- `--all` suffers too. With `a, b, c in 1..100`, `v in 1..1000000`, `v = a * b * c` and
+  `v mod 1000 = 0`, it stops at 18,043 of the 19,930 versions. With `whole(v / 1000)` it finishes in
+  3,010,100 steps.
+
+**4. Where a quotient is 0 / 0, the generator tries the variable's whole range, though no value can
+pass.** Run this with `--all`:
+
+```
+a, b, c, d in -9..9
+m in -10000..10000
+require m = (d - b) / (c - a)
+question: Find the slope from ([[a]], [[b]]) to ([[c]], [[d]]).
+answer: [[m]]
+```
+
+- The right answer is all 35,358 versions and exit code 0. NOTES.md has a loop for a zero divisor
+  "if every value solves the equation", and here none does, since it divides by zero. Adding the
+  needless `require c != a` gives that answer in 289,521 steps.
+- The program prints `let m be each of -10000..10000` for two equal points, rejects each value, and
+  stops at 24,560 versions.
+- With `a in -9..9`, `b in -20..20`, `x in -10000000..10000000` and `x = b / a`, `--all` gives 117 of
+  the 234 versions, and none with a positive a. With `--set a=0 --set b=0` it ends with 4, where the
+  ticket asks for 3.
+
+**5. An exercise in several parts loops over answers that it could calculate.** Run this with no
+options:
+
+```
+a, b, c, d, e, f, g, h, i, j, k, l in 10..99
+p, q, r, s, t, u in 1..50
+require p = gcd(a, b) and q = gcd(c, d) and r = gcd(e, f)
+require s = gcd(g, h) and t = gcd(i, j) and u = gcd(k, l)
+question: Reduce [[a]]/[[b]], [[c]]/[[d]], [[e]]/[[f]], [[g]]/[[h]], [[i]]/[[j]], [[k]]/[[l]].
+answer: Divide by [[p]], [[q]], [[r]], [[s]], [[t]], [[u]].
+```
+
+- The right answer is ten varied versions and exit code 0, since 96% of the choices of a to l are
+  valid. Five parts take 150 steps, and these six take 180 if p to u are widened to `1..99`.
+- The program loops over r, s, t and u, and takes all 10,000,000 steps. Every question begins
+  `Reduce 10/10, 10/10, 10/11, 10/11`.
+- Ten parts of the form `d = n mod 10`, with n in 100..999 and d in 0..9, end with 4 too. And 20
+  rising numbers in 1..100, as `a < b < … < t`, give no version at all, where 15 give ten.
+
+### For the owner to decide
+- **Ten versions can take gigabytes.** Where the draws fail, `--count` holds all that the search
+  finds, and not just what it prints. With 100 variables in 1..100 and a chain of `<=` over twelve of
+  them, a run with no options took 3.7 GB, and with 300 it took 12 GB. With 1,000 it took 7.9 GB at a
+  fifth of the default limit. I didn't try the whole limit, which would need about 39 GB.
+- **One question can be printed twice with different answers.** NOTES.md keeps both. With
+  `r in -9..9`, `n in 1..81` and `r^2 = n`, a page had `Solve x^2 = 64.` as both 3 and 5, with the
+  answers -8 and 8. The exit code is 0, and the note on repeats doesn't say that the keys differ.
+- **Evaluation bars can hide a sign.** NOTES.md counts bars before `^` as brackets. So with
+  coefficient 3, the unit `x\big|^b_a - y\big|^b_a` gets none, and its value changes without warning.
