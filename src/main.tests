@@ -955,6 +955,116 @@ test "no work is spent on a variable's other values" with scenarios {
   )
 }
 
+test "an answer that has to be a multiple of 5 is still calculated" with scenarios {
+  text = """
+    a, b, c, d, e in 1..100
+    s in 1..1000000
+    require s = a^2 + b^2 + c^2 + d^2 + e^2
+    require s mod 5 = 0
+    question: Add the squares of [[a]], [[b]], [[c]], [[d]] and [[e]].
+    answer: [[s]]
+    """
+  printed = """
+    Generator
+
+    for a in 1..100:
+      for b in 1..100:
+        for c in 1..100:
+          for d in 1..100:
+            for e in 1..100:
+              let s = a^2 + b^2 + c^2 + d^2 + e^2             # line 3
+              require 1 <= s <= 1000000
+              require s mod 5 = 0                             # line 4
+              yield (a, b, c, d, e, s)
+
+    """
+  expect_run(text, "in --plan", 0, printed, "")
+}
+
+test "an answer that has to be coprime to 30 is still calculated" with scenarios {
+  text = """
+    a in 1..4
+    b in 1..5
+    c in 1..6
+    s in 1..40
+    require s = a^2 + b^2 + c^2
+    require gcd(s, 30) = 1
+    question: Add the squares of [[a]], [[b]] and [[c]].
+    answer: [[s]]
+    """
+  printed = """
+    Generator
+
+    for a in 1..4:
+      for b in 1..5:
+        for c in 1..6:
+          let s = a^2 + b^2 + c^2                             # line 5
+          require 1 <= s <= 40
+          require gcd(s, 30) = 1                              # line 6
+          yield (a, b, c, s)
+
+    Questions
+
+    1. Add the squares of 1, 1 and 3.
+    2. Add the squares of 1, 3 and 1.
+    3. Add the squares of 1, 3 and 3.
+    4. Add the squares of 2, 2 and 3.
+    5. Add the squares of 2, 3 and 2.
+    6. Add the squares of 2, 3 and 4.
+    7. Add the squares of 2, 4 and 3.
+    8. Add the squares of 3, 1 and 1.
+    9. Add the squares of 3, 1 and 3.
+    10. Add the squares of 3, 2 and 2.
+    11. Add the squares of 3, 2 and 4.
+    12. Add the squares of 3, 3 and 1.
+    13. Add the squares of 3, 4 and 2.
+    14. Add the squares of 4, 2 and 3.
+    15. Add the squares of 4, 3 and 2.
+
+    Answer key
+
+    1. 11
+    2. 11
+    3. 19
+    4. 17
+    5. 17
+    6. 29
+    7. 29
+    8. 11
+    9. 19
+    10. 17
+    11. 29
+    12. 19
+    13. 29
+    14. 29
+    15. 29
+
+    """
+  expect_run(
+    text,
+    "in --all --limit 500",
+    0,
+    printed,
+    "exgen: 15 versions in 341 steps: there are no others\n",
+  )
+}
+
+test "a condition on a remainder or a gcd gets the loops that `whole` does" with scenarios {
+  text = """
+    a, b, c, d, e in 1..100
+    s in 1..1000000
+    require s = a^2 + b^2 + c^2 + d^2 + e^2
+    require {each("whole(s / 5)", "s mod 5 = 0", "s mod 5 = 2", "gcd(s, 10) = 1")}
+    question: [[a]] [[b]] [[c]] [[d]] [[e]]
+    answer: [[s]]
+    """
+  with_template(text, () => {
+    ended = run_command("in --limit 1000")
+    expect ended.exit_code == 0
+    expect ended.stdout.contains("for e in 1..100:\n          let s = ")
+  })
+}
+
 const fraction_text: [u8] = embed "../examples/fraction.txt"
 const interest_text: [u8] = embed "../examples/interest.txt"
 const linear_text: [u8] = embed "../examples/linear.txt"
