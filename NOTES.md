@@ -26,6 +26,10 @@
   every condition is true. So `not` can't make it pass, but `b = 0 or a / b > 1` holds when b is 0.
 - A zero divisor leads to a loop over the variable's range if every value solves the equation, as in
   `0 * x = 0`.
+- An equation that holds for many values, by `mod`, `gcd`, `min`, `max` or a power of -1, stops a
+  variable from being calculated no more than `whole` would. But a loop over the variable stays if
+  it makes a full run shorter and that's expected to take at most 5,000,000 steps, as it can with
+  `v mod 10000 = 0`.
 - The work limit counts steps, and not time. A calculation's one step covers its checks and the
   first value that it gives.
 - `gcd` and `lcm` of a fraction have no value, and nor do `a mod 0` and a negative power of zero. A

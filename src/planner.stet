@@ -3,6 +3,7 @@
 import ./facts
 import ./formula { Condition }
 import ./generator { Choice, Generator }
+import ./odds { Outlook }
 import ./solve
 import ./template { Template }
 import ./variable { Variable }
@@ -14,16 +15,15 @@ const max_kept_plans = 256
 // With many variables, fewer plans are kept, so that about this many are tried in all.
 const plans_to_try = 250_000
 
+// A full run of this many steps finishes within the default limit, even after --count's draws.
+const affordable_steps = 5_000_000.0
+
 // How a condition can give a variable. A divisor that may be zero may need a loop after all.
 type Solvability = unsolvable | may_need_loop | direct
 
 // What the planner knows about a requirement. Solving a long equation for each of its variables
 // would be slow, so it's only solved for one that some plan sets last.
-data Outline {
-  mentioned: List<Size>,
-  pass_rate: F64,
-  solvabilities: Map<Size, Solvability> = Map(),
-}
+data Outline { mentioned: List<Size>, solvabilities: Map<Size, Solvability> = Map() }
 
 // What a requirement can do for the last of its variables to be set.
 data Mention { requirement: Size, pass_rate: F64, solvability: Solvability }
@@ -32,13 +32,8 @@ data Mention { requirement: Size, pass_rate: F64, solvability: Solvability }
 // tests, and `steps` what it takes to find those.
 data Plan { order: List<Choice>, is_known: List<Bool>, reach: F64, steps: F64 }
 
-// Takes an equation to hold for one value of its widest variable.
-fn pass_rate(condition: Condition, widest: F64) -> F64 {
-  match condition {
-    :compare(:equal, _, _) => 1.0 / widest
-    :compare(:unequal, _, _) => 0.9
-    else => 0.5
-  }
+fn Plan.new(count: Size) -> Plan {
+  Plan { order: [], is_known: List.filled(count, false), reach: 1.0, steps: 0.0 }
 }
 
 fn solvability(condition: Condition, variable: Size, variables: [Variable]) -> Solvability {
@@ -46,11 +41,22 @@ fn solvability(condition: Condition, variable: Size, variables: [Variable]) -> S
   if facts.is_never_zero(solution.divisor, variables) { :direct } else { :may_need_loop }
 }
 
-fn outline_of(condition: Condition, variables: [Variable]) -> Outline {
-  mentioned = condition.mentioned()
-  var widest = 1.0
-  for variable in mentioned { widest = max(widest, variables[variable].value_count()) }
-  Outline { mentioned, pass_rate: pass_rate(condition, widest) }
+// Each requirement has an outline and a pass rate.
+type Planner { template: read Template, outlines: List<Outline>, pass_rates: List<F64> = [] }
+
+fn Planner.new(template: Template) -> Planner {
+  Planner {
+    template,
+    outlines: template.requirements.map(requirement => Outline {
+      mentioned: requirement.condition.mentioned(),
+    }),
+  }
+}
+
+fn Planner.adopt(edit self, outlook: Outlook) {
+  @pass_rates = @template.requirements.map(
+    requirement => odds.pass_rate(requirement.condition, @template.variables, outlook)
+  )
 }
 
 // Returns none unless just one of these variables isn't known.
@@ -60,17 +66,14 @@ fn only_unknown(variables: [Size], is_known: [Bool]) -> Size? {
 }
 
 // For each variable, the requirements that are waiting for it alone.
-fn Plan.ready_by_variable(
-  self,
-  template: Template,
-  edit outlines: [Outline],
-) -> List<List<Mention>> {
+fn Planner.ready_by_variable(edit self, plan: Plan) -> List<List<Mention>> {
+  template = @template
   var ready = List.filled(template.variables.size, List<Mention>())
-  for index, edit outline in outlines {
-    variable = only_unknown(outline.mentioned, @is_known) else continue
+  for index, edit outline in @outlines {
+    variable = only_unknown(outline.mentioned, plan.is_known) else continue
     ready[variable].push(Mention {
       requirement: index,
-      pass_rate: outline.pass_rate,
+      pass_rate: @pass_rates[index],
       solvability: outline.solvabilities.get_or_insert_by(
         variable,
         () => solvability(template.requirements[index].condition, variable, template.variables),
@@ -82,40 +85,36 @@ fn Plan.ready_by_variable(
 }
 
 // Sets one more variable: from an equation if one is ready, and otherwise by a loop.
-fn Plan.followed_by(self, variable: Size, count: F64, ready: [Mention]) -> Plan {
+fn Plan.followed_by(take self, variable: Size, count: F64, ready: [Mention]) -> Plan {
   source = ready.first_where(mention => mention.solvability == :direct)
     else ready.first_where(mention => mention.solvability == :may_need_loop)
 
-  var next = self
-  next.order.push(Choice { variable, equation: source?.requirement })
-  next.is_known[variable] = true
-  next.reach *= if source is some(equation) { count * equation.pass_rate } else { count }
-  next.steps += if source is none { next.reach } else { @reach }
+  arriving = @reach
+  @order.push(Choice { variable, equation: source?.requirement })
+  @is_known[variable] = true
+  @reach *= if source is some(equation) { count * equation.pass_rate } else { count }
+  @steps += if source is none { @reach } else { arriving }
   for mention in ready {
     if mention.requirement == source?.requirement { continue }
-    next.steps += next.reach
-    next.reach *= mention.pass_rate
+    @steps += @reach
+    @reach *= mention.pass_rate
   }
 
   // The author expects some combination to get through. Without this floor, a few equations would
   // make any loop after them look free.
-  next.reach = max(next.reach, 1.0)
-  next
+  @reach = max(@reach, 1.0)
+  self
 }
 
 // Grows the plans a variable at a time, and keeps the cheapest way to reach each set of variables.
-fn choose_order(template: Template) -> List<Choice> {
-  count = template.variables.size
-  var outlines =
-    template.requirements.map(requirement => outline_of(requirement.condition, template.variables))
-  var plans: List<Plan> = [
-    Plan { order: [], is_known: List.filled(count, false), reach: 1.0, steps: 0.0 },
-  ]
+fn Planner.search(edit self) -> Plan {
+  count = @template.variables.size
+  var plans: List<Plan> = [Plan.new(count)]
   for _ in 0..count {
     var cheapest = Map<List<Bool>, Plan>()
     for plan in plans {
-      ready = plan.ready_by_variable(template, edit outlines)
-      for index, variable in template.variables {
+      ready = @ready_by_variable(plan)
+      for index, variable in @template.variables {
         if plan.is_known[index] { continue }
         next = plan.followed_by(index, variable.value_count(), ready[index])
         if cheapest.get(next.is_known) is some(rival) and rival.steps <= next.steps { continue }
@@ -127,7 +126,68 @@ fn choose_order(template: Template) -> List<Choice> {
     plans.truncate((plans_to_try / count / count).clamp(1, max_kept_plans))
   }
 
-  plans[0].order
+  plans[0]
+}
+
+// Estimates the steps of a full run in this order.
+fn Planner.steps_of(edit self, order: [Choice]) -> F64 {
+  var plan = Plan.new(order.size)
+  for choice in order {
+    ready = @ready_by_variable(plan)[choice.variable]
+    plan =
+      plan.followed_by(choice.variable, @template.variables[choice.variable].value_count(), ready)
+  }
+
+  plan.steps
+}
+
+// A random draw picks one of all the combinations of the loops' values. This is the logarithm of
+// their number, so the less it is, the more often a draw is valid.
+fn loop_digits(order: [Choice], variables: [Variable]) -> F64 {
+  order
+    .filter(choice => choice.equation is none)
+    .map(choice => variables[choice.variable].value_count().log10())
+    .sorted()  // So that the same loops in another order round alike.
+    .sum()
+}
+
+// The blurred variables that this order loops over.
+fn blurred_loops(order: [Choice], template: Template) -> Set<Size> {
+  var blurred = Set<Size>()
+  for requirement in template.requirements {
+    blurred.add_all(odds.blurred(requirement.condition, template.variables))
+  }
+
+  Set.of(
+    order
+      .filter(choice => choice.equation is none and blurred.has(choice.variable))
+      .map(choice => choice.variable)
+  )
+}
+
+// Another order makes a seed pick other versions, and authors rely on theirs. So the usual order
+// stands, unless it has a fault that a rival mends.
+fn choose_order(template: Template) -> List<Choice> {
+  var planner = Planner.new(template)
+  planner.adopt(:narrow)
+  usual = planner.search().order
+  suspects = blurred_loops(usual, template)
+  if suspects.is_empty() { return usual }
+
+  planner.adopt(:broad)
+  rival = planner.search().order
+  mends = rival.any(choice => choice.equation is not none and suspects.has(choice.variable))
+    and loop_digits(rival, template.variables) < loop_digits(usual, template.variables)
+  if not mends { return usual }
+
+  // Looping over the multiples of a large number can be the only way to finish a full run.
+  planner.adopt(:likely)
+  usual_steps = planner.steps_of(usual)
+  if usual_steps <= affordable_steps and usual_steps <= planner.steps_of(rival) {
+    usual
+  } else {
+    rival
+  }
 }
 
 pub fn compile(template: Template) -> Generator {

@@ -44,3 +44,13 @@ test "a chain of 40 equations needs one loop" {
   outcome = search.run(compile(template.parse(text)), edit work)
   expect outcome.is_complete and outcome.found.size == 5
 }
+
+test "a loop over rare multiples stays, where it lets a full run finish" {
+  text = "a, b, c in 1..200\nv in 1..100000\nrequire v = a * b * c"
+  expect plan("{text}\nrequire v mod 10000 = 0") == "v a b c="
+  expect plan("{text}\nrequire v mod 10 = 0") == "a b c v="
+}
+
+test "a remainder that costs no calculation leaves the order that seeds rely on" {
+  expect plan("a in 1..20\nb in 1..9\nrequire a mod 2 = 0\nrequire b < 5") == "a b"
+}
