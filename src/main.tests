@@ -1065,6 +1065,136 @@ test "a condition on a remainder or a gcd gets the loops that `whole` does" with
   })
 }
 
+test "six fractions are reduced in order" with scenarios {
+  text = """
+    a, b, c, d, e, f, g, h, i, j, k, l in 10..99
+    p, q, r, s, t, u in 1..50
+    require p = gcd(a, b) and q = gcd(c, d) and r = gcd(e, f)
+    require s = gcd(g, h) and t = gcd(i, j) and u = gcd(k, l)
+    question: Reduce [[a]]/[[b]], [[c]]/[[d]], [[e]]/[[f]], [[g]]/[[h]], [[i]]/[[j]], [[k]]/[[l]].
+    answer: Divide by [[p]], [[q]], [[r]], [[s]], [[t]], [[u]].
+    """
+  printed = """
+    Generator
+
+    for a in 10..99:
+      for b in 10..99:
+        let p = gcd(a, b)                                     # line 3
+        require 1 <= p <= 50
+        for c in 10..99:
+          for d in 10..99:
+            let q = gcd(c, d)                                 # line 3
+            require 1 <= q <= 50
+            for e in 10..99:
+              for f in 10..99:
+                let r = gcd(e, f)                             # line 3
+                require 1 <= r <= 50
+                for g in 10..99:
+                  for h in 10..99:
+                    let s = gcd(g, h)                         # line 4
+                    require 1 <= s <= 50
+                    for i in 10..99:
+                      for j in 10..99:
+                        let t = gcd(i, j)                     # line 4
+                        require 1 <= t <= 50
+                        for k in 10..99:
+                          for l in 10..99:
+                            let u = gcd(k, l)                 # line 4
+                            require 1 <= u <= 50
+                            yield (a, b, c, d, e, f, g, h, i, j, k, l, p, q, r, s, t, u)
+
+    """
+  expect_run(text, "in --plan", 0, printed, "")
+}
+
+test "ten last digits are calculated in order" with scenarios {
+  text = """
+    n1, n2, n3, n4, n5, n6, n7, n8, n9, n10 in 100..999
+    d1, d2, d3, d4, d5, d6, d7, d8, d9, d10 in 0..9
+    require d1 = n1 mod 10
+    require d2 = n2 mod 10
+    require d3 = n3 mod 10
+    require d4 = n4 mod 10
+    require d5 = n5 mod 10
+    require d6 = n6 mod 10
+    require d7 = n7 mod 10
+    require d8 = n8 mod 10
+    require d9 = n9 mod 10
+    require d10 = n10 mod 10
+    question: Q
+    answer: A
+    """
+  printed = """
+    Generator
+
+    for n1 in 100..999:
+      let d1 = n1 mod 10                                      # line 3
+      require 0 <= d1 <= 9
+      for n2 in 100..999:
+        let d2 = n2 mod 10                                    # line 4
+        require 0 <= d2 <= 9
+        for n3 in 100..999:
+          let d3 = n3 mod 10                                  # line 5
+          require 0 <= d3 <= 9
+          for n4 in 100..999:
+            let d4 = n4 mod 10                                # line 6
+            require 0 <= d4 <= 9
+            for n5 in 100..999:
+              let d5 = n5 mod 10                              # line 7
+              require 0 <= d5 <= 9
+              for n6 in 100..999:
+                let d6 = n6 mod 10                            # line 8
+                require 0 <= d6 <= 9
+                for n7 in 100..999:
+                  let d7 = n7 mod 10                          # line 9
+                  require 0 <= d7 <= 9
+                  for n8 in 100..999:
+                    let d8 = n8 mod 10                        # line 10
+                    require 0 <= d8 <= 9
+                    for n9 in 100..999:
+                      let d9 = n9 mod 10                      # line 11
+                      require 0 <= d9 <= 9
+                      for n10 in 100..999:
+                        let d10 = n10 mod 10                  # line 12
+                        require 0 <= d10 <= 9
+                        yield (n1, n2, n3, n4, n5, n6, n7, n8, n9, n10, d1, d2, d3, d4, d5, d6, d7, d8, d9, d10)
+
+    Questions
+
+    1. Q
+    2. Q
+    3. Q
+    4. Q
+    5. Q
+    6. Q
+    7. Q
+    8. Q
+    9. Q
+    10. Q
+
+    Answer key
+
+    1. A
+    2. A
+    3. A
+    4. A
+    5. A
+    6. A
+    7. A
+    8. A
+    9. A
+    10. A
+
+    """
+  expect_run(
+    text,
+    "in --limit 10000",
+    0,
+    printed,
+    "exgen: note: 9 versions repeat an earlier question\nexgen: 10 versions in 200 steps: as many as were asked for\n",
+  )
+}
+
 const fraction_text: [u8] = embed "../examples/fraction.txt"
 const interest_text: [u8] = embed "../examples/interest.txt"
 const linear_text: [u8] = embed "../examples/linear.txt"
