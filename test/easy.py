@@ -5,6 +5,7 @@ plan. The other scripts' ranges are so small that any plan finishes.
 import collections
 import os
 import random
+import re
 import subprocess
 import sys
 
@@ -40,7 +41,86 @@ def check_equation_as_test(rng):
     assert endings == [0, 0], (endings, exercise)
 
 
-CHECKS = {check_equation_as_test: 150}
+def order_of(done):
+    """The variables in the order that they're set, with = after each that's calculated."""
+    steps = re.findall(r"for (\w+) in|let (\w+) = ", done.printed)
+    return [looped or f"{calculated}=" for looped, calculated in steps]
+
+
+# Each kind of part has its ranges and conditions, where # stands for the part's number.
+PARTS = [
+    ({"a#": "10..99", "b#": "10..99", "p#": "1..50"}, ["p# = gcd(a#, b#)"]),
+    ({"n#": "100..999", "p#": "0..9"}, ["p# = n# mod 10"]),
+    ({"p#": "1..1000", "a#": "10..99", "b#": "2..9"}, ["a# * b# = p#"]),
+    ({"a#": "1..1000", "b#": "1..9", "p#": "1..8"}, ["p# = a# - b#"]),
+    ({"a#": "10..99", "b#": "10..99", "p#": "10..99"}, ["p# = max(a#, b#)"]),
+    (
+        {"a#": "10..99", "b#": "10..99", "p#": "1..50", "x#": "1..99", "y#": "1..99"},
+        ["p# = gcd(a#, b#)", "x# = a# / p#", "y# = b# / p#"],
+    ),
+    (
+        {"a#": "1..3", "b#": "-99..99", "p#": "-400..400", "r#": "-9..-1", "s#": "1..9"},
+        ["b# = -a# * (r# + s#)", "p# = a# * r# * s#"],
+    ),
+    (
+        {f"{x}#": "100..999" for x in "abcdefghijkl"} | {"p#": "0..9"},
+        [f"p# = ({' + '.join(f'{x}#' for x in 'abcdefghijkl')}) mod 10"],
+    ),
+]
+
+
+def in_parts(parts, rng):
+    """Declares the variables part by part, or letter by letter."""
+    ranges = [
+        f"{name} in {values}".replace("#", str(number))
+        for number, (names, _) in enumerate(parts)
+        for name, values in names.items()
+    ]
+    if all(part == parts[0] for part in parts) and rng.random() < 0.5:
+        ranges.sort(key=lambda line: list(parts[0][0]).index(f"{line[0]}#"))
+    conditions = [
+        f"require {text}".replace("#", str(number))
+        for number, (_, texts) in enumerate(parts)
+        for text in texts
+    ]
+    return ranges + conditions
+
+
+def calculated(done):
+    return {name for name in order_of(done) if name.endswith("=")}
+
+
+def check_like_parts(rng):
+    """However many parts there are, each comes in its turn, and calculates what it would alone."""
+    part = rng.choice(PARTS[:-1])
+    most = 1000 // len(part[0])
+    count = rng.choices([rng.randint(2, 16), rng.randint(17, 60), most], [30, 5, 1])[0]
+    alone, done = run(in_parts([part], rng)), run(in_parts([part] * count, rng))
+    numbers = [int(name.strip("=")[1:]) for name in order_of(done)]
+    assert done.code == 0 and numbers == sorted(numbers), (part, count, done.told)
+    assert calculated(done) == {x.replace("0", str(n)) for x in calculated(alone) for n in numbers}
+
+
+def check_linked_parts(rng):
+    """Parts of any kinds have their answers calculated, even if something ties them together."""
+    parts = rng.choices(PARTS, k=rng.randint(6, 20))
+    lines = in_parts(parts, rng)
+    answers = [f"p{number}" for number in range(len(parts))]
+    link = rng.choice([
+        [],
+        ["require p0 != p1"],
+        [f"require total = {' + '.join(answers)}"],
+        [f"require {answer}x = {answer} mod m" for answer in answers],
+    ])
+    declared = ["total in -100000..100000", "m in 2..9", *(f"{p}x in 0..8" for p in answers)]
+    at = rng.choice([sum(" in " in line for line in lines), len(lines)])
+    exercise = declared + lines[:at] + link + lines[at:]
+    done = run(exercise)
+    equations = sum(" = " in line for line in exercise)
+    assert done.code == 0 and len(calculated(done)) == equations, (exercise, done.told)
+
+
+CHECKS = {check_equation_as_test: 150, check_like_parts: 100, check_linked_parts: 60}
 
 for check, rounds in CHECKS.items():
     if check.__name__ in sys.argv[1:] or not sys.argv[1:]:
