@@ -30,6 +30,10 @@
   variable from being calculated no more than `whole` would. But a loop over the variable stays if
   it makes a full run shorter and that's expected to take at most 5,000,000 steps, as it can with
   `v mod 10000 = 0`.
+- A part is a group of variables that equations tie together. With more than ten variables, the
+  parts are taken in the order that they were declared in, if that calculates more answers or if
+  four or more parts would otherwise be mixed up. Parts with no equation come last. But an order
+  whose full run is shorter, and is expected to take at most 5,000,000 steps, stays.
 - The work limit counts steps, and not time. A calculation's one step covers its checks and the
   first value that it gives.
 - `gcd` and `lcm` of a fraction have no value, and nor do `a mod 0` and a negative power of zero. A

@@ -4,6 +4,7 @@ import ./facts
 import ./formula { Condition }
 import ./generator { Choice, Generator }
 import ./odds { Outlook }
+import ./parts { Part }
 import ./solve
 import ./template { Template }
 import ./variable { Variable }
@@ -11,6 +12,7 @@ import ./variable { Variable }
 // How many partial plans to keep. Ten variables have at most 252 subsets of one size, so up to ten
 // the search misses nothing.
 const max_kept_plans = 256
+const max_exact_variables = 10
 
 // With many variables, fewer plans are kept, so that about this many are tried in all.
 const plans_to_try = 250_000
@@ -32,8 +34,8 @@ data Mention { requirement: Size, pass_rate: F64, solvability: Solvability }
 // tests, and `steps` what it takes to find those.
 data Plan { order: List<Choice>, is_known: List<Bool>, reach: F64, steps: F64 }
 
-fn Plan.new(count: Size) -> Plan {
-  Plan { order: [], is_known: List.filled(count, false), reach: 1.0, steps: 0.0 }
+fn Plan.new(take is_known: List<Bool>) -> Plan {
+  Plan { order: [], is_known, reach: 1.0, steps: 0.0 }
 }
 
 fn solvability(condition: Condition, variable: Size, variables: [Variable]) -> Solvability {
@@ -65,11 +67,27 @@ fn only_unknown(variables: [Size], is_known: [Bool]) -> Size? {
   if variables[at + 1..].all(variable => is_known[variable]) { variables[at] } else { none }
 }
 
-// For each variable, the requirements that are waiting for it alone.
-fn Planner.ready_by_variable(edit self, plan: Plan) -> List<List<Mention>> {
+// The requirements that can be tested once these variables are set too, and not before.
+fn Planner.completed_by(self, batch: [Size], is_known: [Bool]) -> List<Size> {
+  var will_be_known = copy is_known
+  for variable in batch { will_be_known[variable] = true }
+  var completed = List<Size>()
+  for index, outline in @outlines {
+    if outline.mentioned.all(variable => will_be_known[variable])
+        and not outline.mentioned.all(variable => is_known[variable]) {
+      completed.push(index)
+    }
+  }
+
+  completed
+}
+
+// For each variable, those of these requirements that are waiting for it alone.
+fn Planner.ready_by_variable(edit self, plan: Plan, requirements: [Size]) -> List<List<Mention>> {
   template = @template
   var ready = List.filled(template.variables.size, List<Mention>())
-  for index, edit outline in @outlines {
+  for index in requirements {
+    edit outline = @outlines[index]
     variable = only_unknown(outline.mentioned, plan.is_known) else continue
     ready[variable].push(Mention {
       requirement: index,
@@ -106,17 +124,19 @@ fn Plan.followed_by(take self, variable: Size, count: F64, ready: [Mention]) -> 
   self
 }
 
-// Grows the plans a variable at a time, and keeps the cheapest way to reach each set of variables.
-fn Planner.search(edit self) -> Plan {
-  count = @template.variables.size
-  var plans: List<Plan> = [Plan.new(count)]
+// Orders a batch of the variables that aren't known. It grows the plans a variable at a time, and
+// keeps the cheapest way to reach each set of variables.
+fn Planner.search(edit self, batch: [Size], is_known: [Bool]) -> List<Choice> {
+  count = batch.size
+  requirements = @completed_by(batch, is_known)
+  var plans: List<Plan> = [Plan.new(copy is_known)]
   for _ in 0..count {
     var cheapest = Map<List<Bool>, Plan>()
     for plan in plans {
-      ready = @ready_by_variable(plan)
-      for index, variable in @template.variables {
+      ready = @ready_by_variable(plan, requirements)
+      for index in batch {
         if plan.is_known[index] { continue }
-        next = plan.followed_by(index, variable.value_count(), ready[index])
+        next = plan.followed_by(index, @template.variables[index].value_count(), ready[index])
         if cheapest.get(next.is_known) is some(rival) and rival.steps <= next.steps { continue }
         cheapest[next.is_known] = next
       }
@@ -126,14 +146,26 @@ fn Planner.search(edit self) -> Plan {
     plans.truncate((plans_to_try / count / count).clamp(1, max_kept_plans))
   }
 
-  plans[0]
+  plans[0].order
+}
+
+// Orders all of the variables, one batch after another.
+fn Planner.order(edit self, batches: [List<Size>]) -> List<Choice> {
+  var order = List<Choice>(), is_known = List.filled(@template.variables.size, false)
+  for batch in batches {
+    order.append(@search(batch, is_known))
+    for variable in batch { is_known[variable] = true }
+  }
+
+  order
 }
 
 // Estimates the steps of a full run in this order.
 fn Planner.steps_of(edit self, order: [Choice]) -> F64 {
-  var plan = Plan.new(order.size)
+  var plan = Plan.new(List.filled(order.size, false))
   for choice in order {
-    ready = @ready_by_variable(plan)[choice.variable]
+    requirements = @completed_by([choice.variable], plan.is_known)
+    ready = @ready_by_variable(plan, requirements)[choice.variable]
     plan =
       plan.followed_by(choice.variable, @template.variables[choice.variable].value_count(), ready)
   }
@@ -151,33 +183,48 @@ fn loop_digits(order: [Choice], variables: [Variable]) -> F64 {
     .sum()
 }
 
-// The blurred variables that this order loops over.
-fn blurred_loops(order: [Choice], template: Template) -> Set<Size> {
+// Whether the rival calculates more variables, or one that an equation blurs and the usual order
+// loops over.
+fn frees_answer(rival: [Choice], usual: [Choice], template: Template) -> Bool {
   var blurred = Set<Size>()
   for requirement in template.requirements {
     blurred.add_all(odds.blurred(requirement.condition, template.variables))
   }
 
-  Set.of(
-    order
-      .filter(choice => choice.equation is none and blurred.has(choice.variable))
-      .map(choice => choice.variable)
-  )
+  (before, after) = (calculated(usual), calculated(rival))
+  after.size > before.size or after.difference(before).has_any(blurred)
+}
+
+fn calculated(order: [Choice]) -> Set<Size> {
+  Set.of(order.filter(choice => choice.equation is not none).map(choice => choice.variable))
 }
 
 // Another order makes a seed pick other versions, and authors rely on theirs. So the usual order
 // stands, unless it has a fault that a rival mends.
 fn choose_order(template: Template) -> List<Choice> {
+  variables = template.variables
+  at_once: List<List<Size>> = [List.filled_by(variables.size, variable => Size(variable))]
   var planner = Planner.new(template)
   planner.adopt(:narrow)
-  usual = planner.search().order
-  suspects = blurred_loops(usual, template)
-  if suspects.is_empty() { return usual }
+  usual = planner.order(at_once)
 
+  all_parts = parts.split(template)
+  if not all_parts.any(part => part.has_equations()) { return usual }
+
+  // With more variables, the search favors plans that start cheaply, by looping over small answers.
+  is_large = variables.size > max_exact_variables
   planner.adopt(:broad)
-  rival = planner.search().order
-  mends = rival.any(choice => choice.equation is not none and suspects.has(choice.variable))
-    and loop_digits(rival, template.variables) < loop_digits(usual, template.variables)
+  rival = planner.order(
+    if is_large {
+      all_parts.flat_map(part => part.batches(max_exact_variables, variables))
+    } else {
+      at_once
+    }
+  )
+
+  gain = loop_digits(usual, variables) - loop_digits(rival, variables)
+  mends = (gain > 0.0 and frees_answer(rival, usual, template))
+    or (gain >= 0.0 and is_large and parts.are_mixed(all_parts, usual))
   if not mends { return usual }
 
   // Looping over the multiples of a large number can be the only way to finish a full run.

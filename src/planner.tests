@@ -54,3 +54,15 @@ test "a loop over rare multiples stays, where it lets a full run finish" {
 test "a remainder that costs no calculation leaves the order that seeds rely on" {
   expect plan("a in 1..20\nb in 1..9\nrequire a mod 2 = 0\nrequire b < 5") == "a b"
 }
+
+test "a large exercise that calculates all of its answers keeps the order that seeds rely on" {
+  text = """
+    a, b, c, d, e, f, g, h in 1..5
+    x, y in -9..9
+    p, q in -99..99
+    require p = a * x + b * y + c
+    require q = d * x + e * y + f
+    require gcd(g, h) = 1
+    """
+  expect plan(text) == "g h a b c x y p= d e f q="
+}
