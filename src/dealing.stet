@@ -101,7 +101,7 @@ fn Outcome.add_run(edit self, take run: Run, steps: Size) {
         + if pick.case == old @efforts.size { (old run).found.count_of(pick.values) } else { 0 }
   }
 
-  Run { found, is_complete } = take run
+  Run { found, is_complete, .. } = take run
   for at, values in take found {
     invariant every pick: Pick {
       @picks.count_of(pick)
@@ -151,9 +151,11 @@ type Dealer { samplers: List<Sampler>, picks: List<Pick> }
     }
   }
 
-spec fn Dealer.is_for(self, generators: [Generator], share: Int) -> Bool {
+spec fn Dealer.is_for(self, generators: [Generator], count: Int, share: Int) -> Bool {
   @samplers.size == generators.size and every case, sampler in @samplers {
-    identical(sampler.generator, generators[case]) and sampler.work.limit == share
+    identical(sampler.generator, generators[case])
+      and sampler.wanted == count
+      and sampler.work.limit == share
   }
 }
 
@@ -163,21 +165,23 @@ spec fn Dealer.is_cut_short(self) -> Bool {
   any sampler in @samplers { sampler.is_cut_short() }
 }
 
-fn Dealer.new(generators: [Generator], share: Size) -> Dealer {
-  claim result.is_for(generators, share) and result.picks.is_empty()
+fn Dealer.new(generators: [Generator], count: Int, share: Size) -> Dealer {
+  require count >= 0
+  claim result.is_for(generators, count, share) and result.picks.is_empty()
   claim result.steps() == 0 and not result.is_cut_short()
 
   var samplers = List<Sampler>()
-  for generator in generators { samplers.push(Sampler.new(generator, share)) }
+  for generator in generators { samplers.push(Sampler.new(generator, count, share)) }
   Dealer { samplers, picks: [] }
 }
 
 // Gives the next place to this case, if it can find a combination for it.
 fn Dealer.offer(edit self, case: Size, edit rng: Rng) {
-  proved require is_next_turn(case, @samplers)
+  proved require is_next_turn(case, @samplers) and @picks.size < @samplers[case].wanted
   claim @picks.size <= old @picks.size + 1 and @samplers.size == old @samplers.size
   claim every at, sampler in @samplers {
     identical(sampler.generator, (old @samplers)[at].generator)
+      and sampler.wanted == (old @samplers)[at].wanted
       and sampler.work.limit == (old @samplers)[at].work.limit
   }
 
@@ -237,10 +241,10 @@ pub fn deal(generators: [Generator], count: Int, seed: Int, limit: Size) -> Outc
   claim if succeeds { result.is_cut_short() == search.was_stopped() }
 
   share = limit / generators.size
-  var dealer = Dealer.new(generators, share), rng = random.new(seed)
+  var dealer = Dealer.new(generators, count, share), rng = random.new(seed)
   while dealer.picks.size < count and next_turn(dealer.samplers) is some(case) {
     // All of the work so far was the samplers', each within its own share.
-    invariant dealer.is_for(generators, share) and dealer.picks.size <= count
+    invariant dealer.is_for(generators, count, share) and dealer.picks.size <= count
     invariant dealer.steps() == search.steps_taken()
     invariant dealer.is_cut_short() == search.was_stopped()
 

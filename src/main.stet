@@ -154,7 +154,7 @@ fn run(options: Options) -> u8 {
 
   // Exit code 0 means that the limit stopped no search, and 4 that it did.
   claim if succeeds and (result == 0 or result == 4) {
-    (result == 0) == every search.run(_, _) returned outcome { outcome.is_complete }
+    (result == 0) == every search.run(_, _, _, _) returned outcome { outcome.is_complete }
   }
 
   // Unless the run fails, a template that was read is only turned away if it or a case has no

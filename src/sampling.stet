@@ -15,12 +15,22 @@ fn full_run_steps(generator: Generator) -> F64 {
   steps
 }
 
-type Stage = drawing | searched | cut_short
+// A search has room for about this many numbers, or 8 MB, even if fewer combinations are wanted. If
+// all that it finds fit, a seed picks the versions that it always has.
+const spare_numbers = 1_000_000
 
-// Gives a generator's combinations one at a time, and only works when it's asked for another.
-// `pool` has what the search in order found, shuffled, and is given out from its end.
+// What a list takes beside its items, counted in numbers.
+const list_overhead = 6
+
+// A search that finished has either kept all that it found, or found a surplus and kept enough.
+type Stage = drawing | kept_all | kept_enough | cut_short
+
+// Gives up to `wanted` of a generator's combinations one at a time, and only works when it's asked
+// for another. `pool` has new ones that the search in order found, shuffled, and is given out from
+// its end.
 pub type Sampler {
   pub readonly generator: read Generator,
+  pub readonly wanted: Int,
   pub readonly work: Work,
   pub readonly given: Set<List<Int>>,
   draw_steps: Int,
@@ -28,19 +38,29 @@ pub type Sampler {
   pool: List<List<Int>>,
 }
   claim every values in @given { @generator.template.is_satisfied_by(values) }
-  claim every values in @pool { @generator.template.is_satisfied_by(values) }
+  claim every values in @pool {
+    @generator.template.is_satisfied_by(values)
+      and not @given.has(values)
+      and @pool.count_of(values) == 1
+  }
+  claim @given.size + @pool.size <= @wanted
+  claim if @stage == :drawing { @pool.is_empty() }
+  claim if @stage == :kept_enough { @given.size + @pool.size == @wanted }
   claim if @stage == :cut_short { @work.used == @work.limit }
   claim every values: List<Int> {
-    if @stage == :searched and @generator.template.is_satisfied_by(values) {
+    if @stage == :kept_all and @generator.template.is_satisfied_by(values) {
       @given.has(values) or @pool.has(values)
     }
   }
 
 // Draws are quick where valid combinations are common, but can't show that no more exist. So they
 // leave half of the work for a full run, and give up sooner if that would be cheaper than going on.
-pub fn Sampler.new(generator: Generator, limit: Size) -> Sampler {
+pub fn Sampler.new(generator: Generator, wanted: Int, limit: Size) -> Sampler {
+  require wanted >= 0
+
   Sampler {
     generator,
+    wanted,
     work: Work.new(limit),
     given: Set(),
     draw_steps: full_run_steps(generator).to_int_clamped(0, limit / 2),
@@ -53,11 +73,13 @@ pub fn Sampler.new(generator: Generator, limit: Size) -> Sampler {
 pub fn Sampler.is_cut_short(self) -> Bool { @stage == :cut_short }
 
 // No more can be found, because there are none or because the search was cut short.
-pub fn Sampler.is_spent(self) -> Bool { @stage != :drawing and @pool.is_empty() }
+pub fn Sampler.is_spent(self) -> Bool { @stage is :kept_all | :cut_short and @pool.is_empty() }
 
 // Returns a combination that it hasn't given before, or none if it's spent.
 pub fn Sampler.pick(edit self, edit rng: Rng) -> List<Int>? {
-  claim identical(@generator, old @generator) and @work.limit == old @work.limit
+  proved require @given.size < @wanted
+  claim identical(@generator, old @generator) and @wanted == old @wanted
+  claim @work.limit == old @work.limit
   claim if result is some(values) {
     @generator.template.is_satisfied_by(values) and not (old @given).has(values)
   } else {
@@ -69,6 +91,13 @@ pub fn Sampler.pick(edit self, edit rng: Rng) -> List<Int>? {
   }
 
   claim @given.size == old @given.size + Int(result is not none)
+
+  // However many a search finds, it holds no more than are wanted, or than fit in 8 MB.
+  claim before search.run(_, _, room, _) {
+    room is some(most)
+      and (most <= old @wanted or most * (old @generator).template.variables.size <= 1_000_000)
+  }
+
   claim if succeeds { @work.used == old @work.used + search.steps_taken() }
   claim if succeeds {
     @is_cut_short() == ((old self).is_cut_short() or search.was_stopped())
@@ -83,16 +112,57 @@ pub fn Sampler.pick(edit self, edit rng: Rng) -> List<Int>? {
       }
     }
 
-    Run { found, is_complete } = search.run(@generator, edit @work)
-    @pool = found
-    rng.shuffle(edit @pool)
-    @pool.reverse()  // So a seed picks the versions that it always has.
-    @stage = if is_complete { :searched } else { :cut_short }
+    room = max(@wanted, spare_numbers / (@generator.template.variables.size + list_overhead))
+
+    // The search's seed mustn't use up a number that the shuffle would have had.
+    var ahead = copy rng
+    Run { found, is_complete, dropped } = search.run(@generator, edit @work, room, ahead.next())
+    unused = shuffled_without(found, @given, edit rng)
+    places = @wanted - @given.size
+    @pool = unused.first_items(places).reversed()
+    @stage = if not is_complete {
+      :cut_short
+    } else if dropped == 0 and unused.size <= places {
+      :kept_all
+    } else {
+      :kept_enough
+    }
   }
 
-  while @pool.pop() is some(values) {
-    if @given.add(values) { return values }
+  values = try @pool.pop()
+  @given.add(values)
+  values
+}
+
+fn shuffled_without(
+  take found: List<List<Int>>,
+  given: Set<List<Int>>,
+  edit rng: Rng,
+) -> List<List<Int>> {
+  proved require every values in found { found.count_of(values) == 1 }
+  claim every values: List<Int> {
+    result.count_of(values) == if given.has(values) { 0 } else { (old found).count_of(values) }
   }
 
-  none
+  claim result.size >= (old found).size - given.size
+
+  rng.shuffle(edit found)
+  prove found.count(values => not given.has(values)) >= (old found).size - given.size by {
+    few_are_left_out(found, given.keys())
+    count_same(found, values => not given.has(values), values => not given.keys().has(values))
+  }
+
+  found.retain(values => not given.has(values))
+  found
+}
+
+proof fn few_are_left_out(found: [List<Int>], given: [List<Int>]) {
+  require every values: List<Int> { found.count_of(values) <= 1 }
+  claim found.count(values => not given.has(values)) >= found.size - given.size
+
+  last = given.last() else return
+  earlier = given[..given.size - 1]
+  few_are_left_out(found, earlier)
+  prove found.count(values => not given.has(values)) + found.count_of(last)
+    >= found.count(values => not earlier.has(values))
 }

@@ -37,7 +37,7 @@ test "a template with no variables has one version" {
 
 test "a sampler only works when it's asked, and then gives each combination once" (seed: Int) {
   generator = planner.compile(template.parse("a in 1..6\nrequire a mod 2 = 0"))
-  var rng = random.new(seed), sampler = Sampler.new(generator, 1000)
+  var rng = random.new(seed), sampler = Sampler.new(generator, 4, 1000)
   expect sampler.work.used == 0 and not sampler.is_spent()
   picks = [try sampler.pick(edit rng), try sampler.pick(edit rng), try sampler.pick(edit rng)]
   expect picks.sorted() == [[2], [4], [6]]
@@ -45,4 +45,9 @@ test "a sampler only works when it's asked, and then gives each combination once
 
   used = sampler.work.used
   expect sampler.pick(edit rng) is none and sampler.work.used == used
+}
+
+test "a search whose finds all fit gives a seed the picks that it always has" {
+  expect sampled("a in 1..1000000\nrequire a < 30", 3, seed: 5, limit: 200).found
+    == [[1], [13], [21]]
 }

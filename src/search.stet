@@ -3,6 +3,7 @@ import random { Rng }
 import ./candidates { Candidates }
 import ./generator { Generator, is_set_before }
 import ./meaning
+import ./reservoir { Reservoir }
 import ./template { Template }
 
 // Counts steps: each value that a loop tries, each calculation and each test.
@@ -112,11 +113,11 @@ fn explore(
   generator: Generator,
   at: Size,
   edit values: List<Int>,
-  edit found: List<List<Int>>,
+  edit found: Reservoir,
   edit work: Work,
 ) -> Bool {
   proved require at <= generator.steps.size and values.size == generator.template.variables.size
-  claim keeps_earlier(generator, at, old values, values)
+  claim keeps_earlier(generator, at, old values, values) and found.room == old found.room
   claim work.limit == old work.limit and (result or work.used == work.limit)
   claim if succeeds { work.used == old work.used + steps_taken() }
 
@@ -125,15 +126,15 @@ fn explore(
 
   claim every target: List<Int> {
     is_gain(
-      (old found).count_of(target),
-      found.count_of(target),
+      (old found).offered.count_of(target),
+      found.offered.count_of(target),
       leads_to(generator, at, old values, target),
       result,
     )
   }
 
   if at == generator.steps.size {
-    found.push(values)
+    found.offer(values)
     return true
   }
 
@@ -153,19 +154,19 @@ fn try_each(
   index: Size,
   range: Candidates,
   edit values: List<Int>,
-  edit found: List<List<Int>>,
+  edit found: Reservoir,
   edit work: Work,
 ) -> Bool {
   proved require at < generator.steps.size and generator.steps[at].sets(index)
   proved require index < values.size == generator.template.variables.size
-  claim keeps_earlier(generator, at, old values, values)
+  claim keeps_earlier(generator, at, old values, values) and found.room == old found.room
   claim work.limit == old work.limit and (result or work.used == work.limit)
   claim if succeeds { work.used == old work.used + steps_taken() }
   claim if succeeds { explore.calls.size <= work.used - old work.used + 1 }
   claim every target: List<Int> {
     is_gain(
-      (old found).count_of(target),
-      found.count_of(target),
+      (old found).offered.count_of(target),
+      found.offered.count_of(target),
       leads_through(generator, at, index, range.low, range.high, old values, target),
       result,
     )
@@ -174,13 +175,13 @@ fn try_each(
   var value = range.low
   loop {
     invariant range.low <= value <= range.high and work.limit == old work.limit
-    invariant keeps_earlier(generator, at, old values, values)
+    invariant keeps_earlier(generator, at, old values, values) and found.room == old found.room
     invariant work.used == old work.used + steps_taken()
     invariant explore.calls.size <= work.used - old work.used
     invariant every target: List<Int> {
       is_gain(
-        (old found).count_of(target),
-        found.count_of(target),
+        (old found).offered.count_of(target),
+        found.offered.count_of(target),
         leads_through(generator, at, index, range.low, value - 1, old values, target),
         true,
       )
@@ -194,35 +195,41 @@ fn try_each(
   }
 }
 
-pub data Run { found: List<List<Int>>, is_complete: Bool }
+// `dropped` counts the combinations that were found, but had no room.
+pub data Run { found: List<List<Int>>, is_complete: Bool, dropped: Size = 0 }
 
-// Every combination is valid and is listed once, and if the run is complete, none is missing.
+// Every combination is valid and is listed once, and if the run is complete and has dropped none,
+// none is missing.
 pub spec fn Run.is_right_for(self, template: Template) -> Bool {
   (every values in @found {
     template.is_satisfied_by(values) and @found.count_of(values) == 1
   })
-    and if @is_complete {
+    and if @is_complete and @dropped == 0 {
       every values: List<Int> {
         if template.is_satisfied_by(values) { @found.has(values) }
       }
     }
 }
 
-pub fn run(generator: Generator, edit work: Work) -> Run {
+// If it finds more than there's room for, it keeps a random sample, which the seed picks.
+pub fn run(generator: Generator, edit work: Work, room: Int? = none, seed: u64 = 0) -> Run {
+  require (room else 0) >= 0
   claim result.is_right_for(generator.template)
+  claim if room is some(most) { result.found.size <= most }
+  claim result.dropped == 0 or result.found.size == room
 
   // A run is only left incomplete if it has used all of its work.
   claim work.limit == old work.limit and (result.is_complete or work.used == work.limit)
   claim if succeeds { work.used == old work.used + steps_taken() }
 
-  var values = List.filled(generator.template.variables.size, 0), found = List<List<Int>>()
+  var values = List.filled(generator.template.variables.size, 0), found = Reservoir.new(room, seed)
   is_complete = explore(generator, 0, edit values, edit found, edit work)
-  Run { found, is_complete }
+  Run { is_complete, dropped: found.dropped, found: found.into_kept() }
 }
 
 // Whether the limit has stopped a search.
 pub spec fn was_stopped() -> Bool {
-  any run(_, _) returned outcome { not outcome.is_complete }
+  any run(_, _, _, _) returned outcome { not outcome.is_complete }
 }
 
 // Goes through the generator once, and takes one value at random from each loop. Returns none if a
