@@ -3,11 +3,14 @@
 plan. The other scripts' ranges are so small that any plan finishes.
 """
 import collections
+import itertools
 import os
 import random
 import re
 import subprocess
 import sys
+
+from reference import truth, written
 
 Run = collections.namedtuple("Run", "code printed told")
 
@@ -120,7 +123,34 @@ def check_linked_parts(rng):
     assert done.code == 0 and len(calculated(done)) == equations, (exercise, done.told)
 
 
-CHECKS = {check_equation_as_test: 150, check_like_parts: 100, check_linked_parts: 60}
+def random_quotient(rng, depth, leaves):
+    if depth == 0 or rng.random() < 0.15:
+        return rng.choice(leaves)
+    if rng.random() < 0.05:
+        return ("^", random_quotient(rng, depth - 1, leaves), "2")
+    return (rng.choice("+-*///"), *(random_quotient(rng, depth - 1, leaves) for _ in "lr"))
+
+
+def check_no_vain_loop(rng):
+    """A calculated variable's range costs no steps, unless most of its values solve the equation."""
+    while True:
+        with_x = rng.choice(["x", random_quotient(rng, rng.randint(1, 3), [*"xxabc"])])
+        equation = ("=", with_x, random_quotient(rng, rng.randint(1, 3), [*"aabbcc12"]))
+        scopes = itertools.product(range(-1, 3), range(-1, 3), range(-1, 3), [987_654])
+        lines = ["a, b, c in -1..2", "x in -1000000..1000000", f"require {written(equation, rng)}"]
+        if not any(truth(equation, dict(zip("abcx", scope))) == 1 for scope in scopes):
+            done = run(lines, "--all", "--limit", 1000)
+            if "x=" in order_of(done):
+                assert done.code in (0, 3), lines
+                return
+
+
+CHECKS = {
+    check_equation_as_test: 150,
+    check_like_parts: 100,
+    check_linked_parts: 60,
+    check_no_vain_loop: 400,
+}
 
 for check, rounds in CHECKS.items():
     if check.__name__ in sys.argv[1:] or not sys.argv[1:]:
