@@ -26,7 +26,11 @@
 - A comparison that divides by zero is neither true nor false, and a combination is valid only if
   every condition is true. So `not` can't make it pass, but `b = 0 or a / b > 1` holds when b is 0.
 - A zero divisor leads to a loop over the variable's range if every value solves the equation, as in
-  `0 * x = 0`.
+  `0 * x = 0`. If a zero denominator could lead to that loop, the generator first tests it, as early
+  as it can and with the equation's line number. A denominator such as `a * x + c`, for x, is tested
+  as `a != 0 or c != 0`.
+- That test is left out if the ranges or an earlier test plainly rule out the loop, as `c != a` does
+  for `c - a`. If it's hard to tell, the test is there.
 - An equation that holds for many values, by `mod`, `gcd`, `min`, `max` or a power of -1, stops a
   variable from being calculated no more than `whole` would. But a loop over the variable stays if
   it makes a full run shorter and that's expected to take at most 5,000,000 steps, as it can with

@@ -6,6 +6,7 @@ import ./meaning { condition_reads, expr_reads, holds }
 import ./solve { Solution }
 import ./template { Requirement, Template }
 import ./variable { Variable, are_in_range }
+import ./zeros { Known }
 
 pub type Step =
   | each(variable: Size)
@@ -160,7 +161,7 @@ fn Draft.add_calculation(edit self, variable: Size, equation: Size) {
 
 // Sets the variables in this order, which has each of them once. Each condition is tested as soon
 // as its variables are known.
-pub fn build(template: Template, order: [Choice]) -> Generator {
+fn arrange(template: Template, order: [Choice]) -> Generator {
   claim result.template == template
 
   var draft = Draft {
@@ -187,4 +188,41 @@ pub fn build(template: Template, order: [Choice]) -> Generator {
   }
 
   Generator { template, steps: draft.steps }
+}
+
+// A zero denominator can make a calculation try its variable's whole range, as m = 0 / 0 does,
+// though no value can pass. These tests rule that out.
+fn denominator_tests(plain: Generator, order: [Choice]) -> List<Requirement> {
+  claim every values: List<Int> {
+    if plain.template.is_satisfied_by(values) {
+      every test in result { holds(test.condition, values) }
+    }
+  }
+
+  Template { variables, requirements, .. } = plain.template
+  equations = Map.of(order, choice => (choice.variable, choice.equation))
+  var known = Known.new(variables), needed = List<Requirement>()
+  for step in plain.steps {
+    if step is :test(requirement) { known.learn(requirement.condition) }
+    :calculate(variable, solution, line) = step else continue
+    if solution.replaces_equation or not known.may_loop(solution) { continue }
+    equation = equations[variable] else panic("a calculation has no equation")
+    tests = solve.denominator_tests(requirements[equation].condition, variable, variables)
+    for test in known.choose_tests(solution, tests) {
+      needed.push(Requirement { condition: Frozen.of(test), line })
+    }
+  }
+
+  needed
+}
+
+// Arranges the template's conditions in this order, with any tests of denominators that it needs.
+pub fn build(template: Template, order: [Choice]) -> Generator {
+  claim result.template == template
+
+  plain = arrange(template, order)
+  tests = denominator_tests(plain, order)
+  if tests.is_empty() { return plain }
+  tested = Template { variables: template.variables, requirements: template.requirements + tests }
+  Generator { template, steps: arrange(tested, order).steps }
 }

@@ -1,0 +1,144 @@
+// Guesses whether a calculation's divisor and dividend can both be zero, so that it loops over its
+// variable's whole range. It errs on the side of yes, and only a generator's speed depends on it.
+import ./algebra
+import ./facts
+import ./formula { Condition, Expr }
+import ./solve { Solution }
+import ./variable { Variable }
+
+// What's known at a step of a generator, from the ranges and the tests before it.
+pub type Known { variables: List<Variable>, nonzero: Set<Expr> = Set() }
+
+pub fn Known.new(take variables: List<Variable>) -> Known { Known { variables } }
+
+// The expression is zero only if one of these is.
+fn factors(expr: Expr) -> List<Expr> {
+  match expr {
+    :negative(inner) | :abs(inner) | :binary(:divide | :power, inner, _) => factors(inner)
+    :binary(:multiply | :lcm, left, right) => factors(left) + factors(right)
+    else => [expr]
+  }
+}
+
+fn terms(expr: Expr) -> List<Expr> {
+  if expr is :binary(:add, left, right) { terms(left) + terms(right) } else { [expr] }
+}
+
+fn Known.add_nonzero(edit self, expr: Expr) {
+  for factor in factors(expr) {
+    @nonzero.add(algebra.negative(factor))
+    @nonzero.add(factor)
+  }
+}
+
+// Takes it that `high` is above `low`, or if it isn't strict, that they may be equal.
+fn Known.add_order(edit self, low: Expr, high: Expr, is_strict: Bool) {
+  if is_strict { @add_nonzero(algebra.difference(high, low)) }
+  for (outer, inner) in [(high, low), (low, algebra.negative(high))] {
+    if outer is not :number(_)
+        and @is_never_negative(inner)
+        and (is_strict or not @may_be_zero(inner)) {
+      @add_nonzero(outer)
+    }
+  }
+}
+
+// Takes it that this test has passed.
+pub fn Known.learn(edit self, test: Condition) {
+  for denominator in solve.denominators_in(test) { @add_nonzero(denominator) }
+  match test {
+    :compare(:unequal, a, b) | :opposite(:compare(:equal, a, b)) =>
+      @add_nonzero(algebra.difference(a, b))
+    :compare(:less, low, high) | :compare(:greater, high, low) => @add_order(low, high, true)
+    :compare(:at_most, low, high) | :compare(:at_least, high, low) => @add_order(low, high, false)
+    else => {}
+  }
+}
+
+fn Known.is_never_negative(self, expr: Expr) -> Bool {
+  match expr {
+    :abs(_) | :binary(:gcd | :lcm, _, _) => true
+    :binary(:power, _, :number(n)) if n.modulo(:small(2))?.equals(0) == true => true
+    :binary(:power, base, _) => @is_never_negative(base)
+    :binary(:multiply | :divide, a, b) => @is_never_negative(a) and @is_never_negative(b)
+    else => facts.is_never_negative(expr, @variables)
+  }
+}
+
+// Where an expression that's linear in its only variable is zero.
+type Root = unknown | nowhere | at(variable: Size, value: Int)
+
+fn Known.root(self, expr: Expr) -> Root {
+  equation = Condition.compare(:equal, expr, algebra.constant(0))
+  [index] = equation.mentioned() else return :unknown
+  solution = solve.solve(equation, index, @variables) else return :unknown
+  quotient =
+    Expr.binary(:divide, solution.dividend, solution.divisor).evaluate([]) else return :unknown
+  value = quotient.to_whole()?.to_int() else return :nowhere
+  if @variables[index].low <= value <= @variables[index].high {
+    :at(index, value)
+  } else {
+    :nowhere
+  }
+}
+
+fn Known.may_be_zero(self, expr: Expr) -> Bool {
+  factors(expr).any(factor => {
+    if @nonzero.has(factor) or facts.is_never_zero(factor, @variables) { return false }
+    if factor is :binary(:gcd, a, b) { return @may_be_zero(a) and @may_be_zero(b) }
+    summed = terms(factor)
+    if summed.size > 1 and summed.all(term => @is_never_negative(term)) {
+      return summed.all(term => @may_be_zero(term))
+    }
+
+    @root(factor) is not :nowhere
+  })
+}
+
+pub fn Known.may_loop(self, solution: Solution) -> Bool {
+  @may_be_zero(solution.divisor) and @may_be_zero(solution.dividend)
+}
+
+// Whether the calculation may loop where this expression is zero.
+fn Known.may_loop_at_zero(edit self, solution: Solution, expr: Expr) -> Bool {
+  if not @may_be_zero(expr) { return false }
+  :at(index, value) = @root(expr) else return @may_loop(solution)
+  declared = replace(edit @variables[index], Variable { name: "", low: value, high: value })
+  may_loop = @may_loop(solution)
+  @variables[index] = declared
+  may_loop
+}
+
+// Chooses which of the tests from solve.denominator_tests to run before a calculation, and takes it
+// that those have passed.
+pub fn Known.choose_tests(edit self, solution: Solution, tests: [Condition]) -> List<Condition> {
+  claim every test in result { tests.has(test) }
+
+  // In x / a = b / c, only c makes the divisor zero. Once that's tested, a needn't be.
+  causes = Set.of(factors(solution.divisor))
+  var chosen = List<Condition>()
+  for is_first_round in [true, false] {
+    for test in tests {
+      zeroed = must_be_zero_to_fail(test)
+      if is_first_round
+          and not zeroed.flat_map(expr => factors(expr)).any(factor => causes.has(factor)) {
+        continue
+      }
+
+      if not chosen.has(test) and zeroed.all(expr => @may_loop_at_zero(solution, expr)) {
+        @learn(test)
+        chosen.push(test)
+      }
+    }
+  }
+
+  chosen
+}
+
+fn must_be_zero_to_fail(test: Condition) -> List<Expr> {
+  match test {
+    :either(left, right) => must_be_zero_to_fail(left) + must_be_zero_to_fail(right)
+    :compare(:unequal, expr, _) => [expr]
+    else => []
+  }
+}
