@@ -145,11 +145,25 @@ def check_no_vain_loop(rng):
                 return
 
 
+def check_draws_go_on(rng):
+    """Where valid combinations are common, draws find them, whatever makes a divisor zero."""
+    slope = rng.choice(["m", "(m - j)", "m * j", "(m mod 2)", "max(m, 0)", "d", "2 * (m + d)"])
+    names = [f"x{i}" for i in range(rng.randint(2, 4))]
+    width = rng.choice([5000, 10**6, 10**18])
+    lines = ["m, j in -3..3", "d in -1000..1000", "k, y in -9..9"]
+    lines += [f"{', '.join(names)} in {-width}..{width}", "require d = m - j", "require x0 < x1"]
+    lines += [f"require y = {slope} * {x} + k" for x in names]
+    settings = [setting for setting in ("m=0", "j=0", "k=3", "y=3") if rng.random() < 0.7]
+    options = ["--count", rng.choice([1, 10, 100]), *(f"--set={setting}" for setting in settings)]
+    assert run(lines, *options).code == 0, (lines, options)
+
+
 CHECKS = {
     check_equation_as_test: 150,
     check_like_parts: 100,
     check_linked_parts: 60,
     check_no_vain_loop: 400,
+    check_draws_go_on: 100,
 }
 
 for check, rounds in CHECKS.items():
