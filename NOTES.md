@@ -76,7 +76,9 @@
   that run after it has found enough, the command prints them, says that the picks may favor earlier
   values, and exits with 4. Draws that find enough, or a run that finishes, end with 0 and no
   warning, even on the last step that's allowed.
-- That run holds up to about 8 MB of combinations, or as many as I asked for if that's more. Past
+- The draws only stop short of half of the limit if the run in order is sure to finish, counting
+  every loop that a zero divisor may lead to.
+- The run in order holds up to about 8 MB of combinations, or as many as I asked for if that's more. Past
   that, it keeps a random sample, in which each that it found is as likely as any other.
 - With `--plan`, a template or a case needs no question or answer.
 - A case's name is spelt like a variable's, but may be any word, even `whole`, `in` or a variable's

@@ -3,16 +3,36 @@
 import random { Rng }
 import ./generator { Generator }
 import ./search { Run, Work }
+import ./zeros { Known }
 
-// Estimates the steps of a full run in which no test fails.
-fn full_run_steps(generator: Generator) -> F64 {
-  var reach = 1.0, steps = 0.0
+// Estimates the steps of a full run in which no test fails. The first has each calculation give one
+// value, and the second has any that may loop give its variable's whole range.
+fn full_run_steps(generator: Generator) -> (F64, F64) {
+  variables = generator.template.variables
+  var known = Known.new(variables)
+  var reach = 1.0, steps = 0.0, repeats = 1.0, most_steps = 0.0
   for step in generator.steps {
-    if step is :each(index) { reach *= generator.template.variables[index].value_count() }
+    match step {
+      :each(index) => reach *= variables[index].value_count()
+      :calculate(index, solution, _) => if known.may_loop(solution) {
+        repeats *= variables[index].value_count()
+      }
+      :test(requirement) => known.learn(requirement.condition)
+    }
+
     steps += reach
+    most_steps += reach * repeats
   }
 
-  steps
+  (steps, most_steps)
+}
+
+// Draws are quick where valid combinations are common, but can't show that no more exist. So they
+// leave half of the work for a full run, and only give up sooner if that's sure to finish.
+fn steps_for_draws(generator: Generator, limit: Size) -> Int {
+  (steps, most_steps) = full_run_steps(generator)
+  is_sure = steps + F64(generator.steps.size) + most_steps <= F64(limit)
+  (if is_sure { steps } else { most_steps }).to_int_clamped(0, limit / 2)
 }
 
 // A search has room for about this many numbers, or 8 MB, even if fewer combinations are wanted. If
@@ -53,8 +73,6 @@ pub type Sampler {
     }
   }
 
-// Draws are quick where valid combinations are common, but can't show that no more exist. So they
-// leave half of the work for a full run, and give up sooner if that would be cheaper than going on.
 pub fn Sampler.new(generator: Generator, wanted: Int, limit: Size) -> Sampler {
   require wanted >= 0
 
@@ -63,7 +81,7 @@ pub fn Sampler.new(generator: Generator, wanted: Int, limit: Size) -> Sampler {
     wanted,
     work: Work.new(limit),
     given: Set(),
-    draw_steps: full_run_steps(generator).to_int_clamped(0, limit / 2),
+    draw_steps: steps_for_draws(generator, limit),
     stage: :drawing,
     pool: [],
   }

@@ -1,4 +1,5 @@
 import ./dealing
+import ./generator { Choice }
 import ./planner
 import ./template
 
@@ -50,4 +51,20 @@ test "a sampler only works when it's asked, and then gives each combination once
 test "a search whose finds all fit gives a seed the picks that it always has" {
   expect sampled("a in 1..1000000\nrequire a < 30", 3, seed: 5, limit: 200).found
     == [[1], [13], [21]]
+}
+
+fn draw_steps(conditions: Str, limit: Size) -> Int {
+  text = "a, b in 0..2\nx in 0..99\nrequire {conditions}"
+  order = [Choice { variable: 0 }, Choice { variable: 1 }, Choice { variable: 2, equation: 0 }]
+  steps_for_draws(generator.build(template.parse(text), order), limit)
+}
+
+// There are 3 values of a, 9 of b and 9 calculations, which could each give 100 values.
+test "draws only stop early if the search is sure to finish" {
+  expect draw_steps("a * x = b", 1000) == 21 and draw_steps("a * x = b", 900) == 450
+}
+
+test "a calculation that can't loop doesn't keep the draws going" {
+  expect draw_steps(each("a * x = b + 1", "(a + 1) * x = b", "a * x = a - 1"), 900) == 21
+  expect draw_steps("a * x = b and a != 0", 900) == 24
 }

@@ -95,18 +95,19 @@ fn Known.may_be_zero(self, expr: Expr) -> Bool {
   })
 }
 
-pub fn Known.may_loop(self, solution: Solution) -> Bool {
-  @may_be_zero(solution.divisor) and @may_be_zero(solution.dividend)
+// Whether this expression may be zero, and the others with it.
+fn Known.may_be_zero_with(edit self, expr: Expr, others: [Expr]) -> Bool {
+  if not @may_be_zero(expr) { return false }
+  :at(index, value) = @root(expr) else return others.all(other => @may_be_zero(other))
+  declared = replace(edit @variables[index], Variable { name: "", low: value, high: value })
+  are_zero = others.all(other => @may_be_zero(other))
+  @variables[index] = declared
+  are_zero
 }
 
-// Whether the calculation may loop where this expression is zero.
-fn Known.may_loop_at_zero(edit self, solution: Solution, expr: Expr) -> Bool {
-  if not @may_be_zero(expr) { return false }
-  :at(index, value) = @root(expr) else return @may_loop(solution)
-  declared = replace(edit @variables[index], Variable { name: "", low: value, high: value })
-  may_loop = @may_loop(solution)
-  @variables[index] = declared
-  may_loop
+pub fn Known.may_loop(edit self, solution: Solution) -> Bool {
+  dividend = [solution.dividend]
+  factors(solution.divisor).any(factor => @may_be_zero_with(factor, dividend))
 }
 
 // Chooses which of the tests from solve.denominator_tests to run before a calculation, and takes it
@@ -116,6 +117,7 @@ pub fn Known.choose_tests(edit self, solution: Solution, tests: [Condition]) -> 
 
   // In x / a = b / c, only c makes the divisor zero. Once that's tested, a needn't be.
   causes = Set.of(factors(solution.divisor))
+  both = [solution.divisor, solution.dividend]
   var chosen = List<Condition>()
   for is_first_round in [true, false] {
     for test in tests {
@@ -125,7 +127,7 @@ pub fn Known.choose_tests(edit self, solution: Solution, tests: [Condition]) -> 
         continue
       }
 
-      if not chosen.has(test) and zeroed.all(expr => @may_loop_at_zero(solution, expr)) {
+      if not chosen.has(test) and zeroed.all(expr => @may_be_zero_with(expr, both)) {
         @learn(test)
         chosen.push(test)
       }
