@@ -59,6 +59,7 @@ test "a denominator isn't tested if the ranges rule out a loop" {
   equation = each(
     "x / a = b",
     "x = 12 / a",
+    "x = 12 / (c - a) + b",
     "x = (a + 1) / (a - 1)",
     "x = b / (2 * a + 1)",
     "x = b / (a^2 + 1)",

@@ -95,19 +95,33 @@ fn Known.may_be_zero(self, expr: Expr) -> Bool {
   })
 }
 
-// Whether this expression may be zero, and the others with it.
-fn Known.may_be_zero_with(edit self, expr: Expr, others: [Expr]) -> Bool {
-  if not @may_be_zero(expr) { return false }
-  :at(index, value) = @root(expr) else return others.all(other => @may_be_zero(other))
-  declared = replace(edit @variables[index], Variable { name: "", low: value, high: value })
-  are_zero = others.all(other => @may_be_zero(other))
-  @variables[index] = declared
-  are_zero
+// Writes 0 wherever the expression has this factor.
+fn with_zero_for(factor: Expr, expr: Expr) -> Expr {
+  if expr == factor { return algebra.constant(0) }
+  match expr {
+    :number(_) | :variable(_) => expr
+    :negative(inner) => :negative(with_zero_for(factor, inner))
+    :abs(inner) => :abs(with_zero_for(factor, inner))
+    :binary(operator, left, right) =>
+      :binary(operator, with_zero_for(factor, left), with_zero_for(factor, right))
+  }
+}
+
+// Whether the divisor and the dividend may both be zero where this expression is.
+fn Known.may_loop_at_zero(edit self, solution: Solution, expr: Expr) -> Bool {
+  factors(expr).any(factor => {
+    if not @may_be_zero(factor) { return false }
+    both = [with_zero_for(factor, solution.divisor), with_zero_for(factor, solution.dividend)]
+    :at(index, value) = @root(factor) else return both.all(part => @may_be_zero(part))
+    declared = replace(edit @variables[index], Variable { name: "", low: value, high: value })
+    are_zero = both.all(part => @may_be_zero(part))
+    @variables[index] = declared
+    are_zero
+  })
 }
 
 pub fn Known.may_loop(edit self, solution: Solution) -> Bool {
-  dividend = [solution.dividend]
-  factors(solution.divisor).any(factor => @may_be_zero_with(factor, dividend))
+  @may_be_zero(solution.dividend) and @may_loop_at_zero(solution, solution.divisor)
 }
 
 // Chooses which of the tests from solve.denominator_tests to run before a calculation, and takes it
@@ -117,7 +131,6 @@ pub fn Known.choose_tests(edit self, solution: Solution, tests: [Condition]) -> 
 
   // In x / a = b / c, only c makes the divisor zero. Once that's tested, a needn't be.
   causes = Set.of(factors(solution.divisor))
-  both = [solution.divisor, solution.dividend]
   var chosen = List<Condition>()
   for is_first_round in [true, false] {
     for test in tests {
@@ -127,7 +140,7 @@ pub fn Known.choose_tests(edit self, solution: Solution, tests: [Condition]) -> 
         continue
       }
 
-      if not chosen.has(test) and zeroed.all(expr => @may_be_zero_with(expr, both)) {
+      if not chosen.has(test) and zeroed.all(expr => @may_loop_at_zero(solution, expr)) {
         @learn(test)
         chosen.push(test)
       }
