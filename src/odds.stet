@@ -8,7 +8,7 @@ import ./variable { Variable }
 pub type Outlook =
   | narrow  // Nothing, so the equation passes one value in all of s's range.
   | broad   // It passes half of them, as `whole(s / 5)` is taken to.
-  | likely  // It passes one in five.
+  | likely  // It passes one in five, going by a modulus that's written as a number.
 
 data Blur { variables: Set<Size> = Set(), largest_modulus: F64 = 1.0 }
 
@@ -27,7 +27,7 @@ fn Blur.add(edit self, expr: Expr, variables: [Variable]) {
     :negative(inner) | :abs(inner) => @add(inner, variables)
     :binary(operator, left, right) if blurs(operator, left, variables) => {
       expr.add_mentioned(edit @variables)
-      if operator == :mod and facts.largest_magnitude(right, variables) is some(modulus) {
+      if operator == :mod and right is :number(modulus) {
         @largest_modulus = max(@largest_modulus, F64(10).pow(modulus.log10()))
       }
     }

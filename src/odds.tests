@@ -20,5 +20,6 @@ test "the outlooks agree unless an equation blurs a variable" {
 test "a blurred variable's range only counts in the narrow outlook" {
   expect rarities("a mod 5 = 0") == [1000, 2, 5]
   expect rarities("b = a mod 5") == [1000, 20, 20]
-  expect rarities(each("gcd(a, b) = 1", "(-1)^a = 1", "max(a, 9) = a")) == [1000, 2, 2]
+  expect rarities(each("a mod b = 0", "gcd(a, b) = 1", "(-1)^a = 1", "max(a, 9) = a"))
+    == [1000, 2, 2]
 }
