@@ -1,10 +1,7 @@
 # Notes
 
 ## Open questions about the spec
-- Should `--set` take a value outside the variable's declared range, as in `--set a=7` with
-  `a in 2..5`? Its ticket says to run the template as if the range were `7..7`, and doesn't list that
-  as a wrong option. But those versions would break rule 1, so it's refused as a wrong option, also
-  with `--plan`. To allow the value, widen the range in the template.
+None.
 
 ## Rules that must always hold
 1. Every version satisfies all of my ranges, my shared conditions and its case's, in exact
@@ -91,6 +88,7 @@
 - With `--count`, a case is only searched when its turn comes. So one that gets no turn shows 0 in
   the tally, and isn't cut short.
 - The tally's numbers have no commas in them, since commas separate its cases.
+- A `--set` value outside the variable's declared range is a wrong option, also with `--plan`.
 - A setting's value may have leading zeros or be `-0`. It can't have a `+`, and there are no spaces
   around its `=`. Whatever follows `--set` is taken for a setting, even if it starts with a dash.
 - A template's text is judged by its declared ranges, so `--set` doesn't get a refused power through.

@@ -157,8 +157,11 @@ A **blank** in the wording shows any expression:
 | `[[2, -1, 0: terms x^2, x, 1]]` | `2x^2 - x`, with no `1x`, `0x` or `+ -` |
 
 Wording is plain text or LaTeX. A unit that's a sum gets brackets, as in `2(x + 1)` or
-`2(\mathbf{a + b})`. Write your own around a sum in words or in other markup, such as `x plus 1`,
-and around a unit whose leading digit is inside a command, such as `\mathbf{2a}`.
+`2(\mathbf{a + b})`. Write your own around these, which would otherwise read as another value:
+- A sum in words or in other markup, such as `x plus 1`, `A \cup B` or `\(x + 1\)`.
+- A sum with evaluation bars, such as `x\big|^b_a - y\big|^b_a`.
+- A unit whose leading digit or fraction is inside a command or after other markup, such as
+  `\mathbf{2a}`, `$2^x$` or `\displaystyle\frac{1}{2}x`.
 
 NOTES.md has the finer rules.
 
@@ -194,8 +197,8 @@ With `--set`, a combination only counts as valid here if it has the values that 
 - A decimal reads back as its exact value, with the places that you asked for. It's only refused if
   it has no value or would have to be rounded.
 - A sum of terms shows each term that isn't zero, with its exact coefficient and its own unit. That
-  a unit such as `x + 1` or `½x` gets the brackets that it needs is only tested. Some don't, such as
-  `\(x + 1\)` and `$2^x$`, and then the sum reads as another value (see REVIEWS.md).
+  a unit such as `x + 1` or `½x` gets the brackets that it needs is only tested. Some don't, as
+  "Templates" says above.
 
 **Cases.**
 - Each version has the question and answer of the only case that its numbers make true. Two cases
