@@ -51,7 +51,11 @@ Answer key
 
 In a generator, a `require` that fails moves on to the loop's next value. A calculation that divides
 shows its checks for a zero divisor and a remainder, as `out/exgen examples/linear.txt --plan` does.
-There `let x be each of …` is a loop over all the steps that follow.
+There `let x be each of …` is a loop over all the steps that follow. If a zero denominator
+would lead to that loop, as in `m = (d - b) / (c - a)`, the generator tests `c - a != 0` first.
+
+An exercise in many parts, such as six fractions to reduce, is generated a part at a time. A random
+draw has to get through all of the parts at once, so give each ranges that most of its numbers pass.
 
 ## Cases
 An exercise with several kinds of answer can have up to 20 cases. This is examples/roots.txt:
@@ -112,7 +116,8 @@ goes to standard output.
 
 A line on standard error says how the run ended, and so does the exit code. With 3 or 4, the
 versions that were found are still printed. All of them are held in memory, at 200 bytes or more
-each, and 8 for each variable.
+each, and 8 for each variable. With `--count`, a search takes about 8 MB more, however many
+combinations it finds.
 
 | Code | Meaning |
 |-|-|
@@ -181,7 +186,7 @@ With `--set`, a combination only counts as valid here if it has the values that 
 - Every combination is within your ranges and satisfies all of your shared conditions and its
   case's, in exact arithmetic.
 - No combination is returned twice, and a complete run finds every valid one. That holds whichever
-  order the planner chooses.
+  order the planner chooses, and whichever denominators it tests.
 - A calculation gives just the values in the variable's range that solve its rearranged equation.
   So a remainder gives none, and a zero divisor gives all or none.
 - `gcd` is the greatest number that divides both, and `lcm` is their least common multiple
@@ -232,6 +237,10 @@ With `--set`, a combination only counts as valid here if it has the values that 
   that `--count` picks from, the message says so and the code is 4, even with enough versions.
 - The message gives the true numbers of versions and steps.
 
+**Memory.** With `--count`, a search holds no more combinations than you asked for, or than have a
+million numbers between them if that's more. Afterward, a case keeps no more than you asked for. The
+bytes that this takes are only tested.
+
 ### Checked on every run
 If either of these were false, the command would crash, and not print a wrong answer.
 - The planner's order sets each variable once, from variables that are already known.
@@ -255,7 +264,10 @@ If either of these were false, the command would crash, and not print a wrong an
 - That `--set` gives just the generator and the steps that the range `VALUE..VALUE` would, and that a
   wrong setting is quoted. test/settings.py compares random templates with brute force, and with
   copies whose ranges are edited.
-- That the plan is a quick one, and that each test runs as early as it can.
+- That the plan is a quick one, and that each test runs as early as it can. test/easy.py runs random
+  exercises with wide ranges: with remainders, in many parts, with quotients and with zero divisors.
+- That `--count`'s peak memory doesn't grow with what its search finds, and that the picks are spread
+  over all of that. test/memory.py measures both.
 - That a template at both limits runs in good time, and that a larger one is told which line passed
   the limit. test/limits.py tries many shapes, and slow/cases.sh, which is run by hand, adds 20
   cases.
