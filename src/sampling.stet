@@ -138,6 +138,7 @@ pub fn Sampler.pick(edit self, edit rng: Rng) -> List<Int>? {
     unused = shuffled_without(found, @given, edit rng)
     places = @wanted - @given.size
     @pool = unused.first_items(places).reversed()
+    prove every values: List<Int> { @pool.count_of(values) <= unused.count_of(values) }
     @stage = if not is_complete {
       :cut_short
     } else if dropped == 0 and unused.size <= places {
