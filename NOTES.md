@@ -17,7 +17,8 @@ None.
    more valid combinations with the values that I set.
 10. The tally of the cases is true of the versions that were printed.
 11. Every version has the values that I set.
-12. With `--count`, memory goes by the versions that I ask for, and not by how many the search finds.
+12. With `--count`, memory goes by the versions that I ask for, and not by how many the search
+    finds.
 
 ## Other rules
 - A comparison that divides by zero is neither true nor false, and a combination is valid only if
@@ -75,8 +76,8 @@ None.
   warning, even on the last step that's allowed.
 - The draws only stop short of half of the limit if the run in order is sure to finish, counting
   every loop that a zero divisor may lead to.
-- The run in order holds up to about 8 MB of combinations, or as many as I asked for if that's more. Past
-  that, it keeps a random sample, in which each that it found is as likely as any other.
+- The run in order holds up to about 8 MB of combinations, or as many as I asked for if that's more.
+  Past that, it keeps a random sample, in which each that it found is as likely as any other.
 - With `--plan`, a template or a case needs no question or answer.
 - A case's name is spelt like a variable's, but may be any word, even `whole`, `in` or a variable's
   name. `case in 1..9` and `case, b in 1..9` still declare a variable.

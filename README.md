@@ -266,8 +266,8 @@ If either of these were false, the command would crash, and not print a wrong an
   copies whose ranges are edited.
 - That the plan is a quick one, and that each test runs as early as it can. test/easy.py runs random
   exercises with wide ranges: with remainders, in many parts, with quotients and with zero divisors.
-- That `--count`'s peak memory doesn't grow with what its search finds, and that the picks are spread
-  over all of that. test/memory.py measures both.
+- That `--count`'s peak memory doesn't grow with what its search finds, and that the picks are
+  spread over all of that. test/memory.py measures both.
 - That a template at both limits runs in good time, and that a larger one is told which line passed
   the limit. test/limits.py tries many shapes, and slow/cases.sh, which is run by hand, adds 20
   cases.
