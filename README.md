@@ -83,9 +83,9 @@ that's chosen makes two cases true, and then no questions are printed.
 
 Each case has its own generator, so a rare one is solved for. `--all` runs them in order, within the
 one limit. `--count` deals its places to the cases in turn, skips any for which no more can be
-found, and shuffles the list. There each case has an equal share of the limit. If the limit stops
-any case, the exit code is 4, even if the others make up the number. A tally comes before the
-closing message:
+found, and shuffles the list. There each case has an equal share of the limit, rounded down, and
+can't use another's. If the limit stops any case, the exit code is 4, even if the others make up the
+number. A tally comes before the closing message:
 
 ```
 exgen: cases: two 5, one 0 (cut short), none 5
@@ -101,8 +101,8 @@ If the conditions allow none, the exit code is 3.
 
 A value is a whole number in digits, perhaps with a minus sign. **It has to be within the variable's
 declared range**, since every version satisfies your ranges. Any other value is a wrong option, and
-so is a name that isn't declared or is set twice. Then the message quotes the setting, and nothing
-goes to standard output.
+so is a name that isn't declared or is set twice, also with `--plan`. Then the message quotes the
+setting, and nothing goes to standard output.
 
 ## Options
 | Option | Meaning |
