@@ -1,9 +1,28 @@
 // These tests run the real main on a simulated machine.
 import server/scenarios { CommandResult, run_command }
 
-// Runs a test's commands on a machine where the file `in` holds this template.
-fn with_template(text: Str, scene: fn()) {
-  scenarios.run(main, autostart: false, files: [("in", text)], scene)
+// Runs the command on a file called `in`, which holds this template.
+fn run_on(text: Str, options: Str = "") -> CommandResult {
+  var ended: CommandResult? = none
+  scenarios.run(main, autostart: false, files: [("in", text)], () => {
+    ended = run_command("in {options}")
+  })
+
+  ended else panic("the command didn't run")
+}
+
+// The exit code and the messages, for a test that isn't about standard output.
+fn ending_of(ended: CommandResult) -> (Int, Text) { (ended.exit_code, ended.stderr) }
+
+// What follows the generators.
+fn sheet_of(ended: CommandResult) -> Text? { ended.stdout.cut_text("\nQuestions\n\n").1 }
+
+fn numbered(lines: [Text]) -> Text {
+  List.filled_by(lines.size, at => "{at + 1}. {lines[at]}\n").join("")
+}
+
+fn sheet(questions: [Text], answers: [Text]) -> Text {
+  "{numbered(questions)}\nAnswer key\n\n{numbered(answers)}"
 }
 
 const products = """
@@ -31,7 +50,7 @@ const products_generator = """
   """
 
 test "the generator is followed by the questions and their answers" with scenarios {
-  sheet = """
+  versions = """
 
     Questions
 
@@ -46,126 +65,81 @@ test "the generator is followed by the questions and their answers" with scenari
     2. x = 4
 
     """
-  with_template(products, () => {
-    expect run_command("in --all") == CommandResult {
-      stdout: products_generator + sheet,
-      stderr: "exgen: 2 versions in 4 steps: there are no others\n",
-    }
+  expect run_on(products, "--all") == CommandResult {
+    stdout: products_generator + versions,
+    stderr: "exgen: 2 versions in 4 steps: there are no others\n",
+  }
 
-    expect run_command("in --plan") == CommandResult { stdout: products_generator }
-  })
+  expect run_on(products, "--plan") == CommandResult { stdout: products_generator }
 }
 
 test "a run that's cut short prints what it found, and says so" with scenarios {
-  with_template(products, () => {
-    expect run_command("in --all --limit 3") == CommandResult {
-      exit_code: 4,
-      stdout: products_generator
-        + "\nQuestions\n\n1. Solve\n   2x = 12\n\nAnswer key\n\n1. x = 6\n",
-      stderr: "exgen: 1 version in 3 steps: the work limit was reached, so there may be more (see --limit)\n",
-    }
-  })
+  expect run_on(products, "--all --limit 3") == CommandResult {
+    exit_code: 4,
+    stdout: products_generator + "\nQuestions\n\n1. Solve\n   2x = 12\n\nAnswer key\n\n1. x = 6\n",
+    stderr: "exgen: 1 version in 3 steps: the work limit was reached, so there may be more (see --limit)\n",
+  }
 }
 
 test "a run that needs just the steps that it's allowed is complete" with scenarios {
-  expect_ending(
-    products,
-    "in --all --limit 4",
-    0,
-    "exgen: 2 versions in 4 steps: there are no others\n",
-  )
+  expect ending_of(run_on(products, "--all --limit 4"))
+    == (0, "exgen: 2 versions in 4 steps: there are no others\n")
 }
 
 test "a run that's cut short with nothing doesn't say that nothing exists" with scenarios {
-  expect_ending(
-    products,
-    each("in --all --limit 0", "in --limit 0"),
-    4,
-    "exgen: 0 versions in 0 steps: the work limit was reached, so there may be more (see --limit)\n",
-  )
-}
-
-fn expect_ending(text: Str, arguments: Str, exit_code: u8, stderr: Str) {
-  with_template(text, () => {
-    ended = run_command(arguments)
-    expect ended.stderr == stderr
-    expect ended.exit_code == exit_code
-  })
+  expect ending_of(run_on(products, each("--all --limit 0", "--limit 0")))
+    == (
+      4,
+      "exgen: 0 versions in 0 steps: the work limit was reached, so there may be more (see --limit)\n",
+    )
 }
 
 test "conditions that nothing satisfies" with scenarios {
-  expect_ending(
-    "{products}\nrequire x = 5",
-    "in --all",
-    3,
-    "exgen: 0 versions in 2 steps: no combination satisfies the conditions\n",
-  )
+  expect ending_of(run_on("{products}\nrequire x = 5", "--all"))
+    == (3, "exgen: 0 versions in 2 steps: no combination satisfies the conditions\n")
 }
 
 test "a mistake in the template" with scenarios {
-  expect_ending(
-    "a in 1..2\nrequire 2a = 4",
-    "in",
-    1,
-    "exgen: in:2:10: expected an operator: write * to multiply\n",
-  )
-}
-
-fn expect_refused(text: Str, message: Str) {
-  with_template("{text}\nquestion: [[x1]]\nanswer: [[x1]]", () => {
-    expect run_command(each("in --all", "in --plan"))
-      == CommandResult { exit_code: 1, stderr: "exgen: in:{message}\n" }
-  })
+  expect ending_of(run_on("a in 1..2\nrequire 2a = 4"))
+    == (1, "exgen: in:2:10: expected an operator: write * to multiply\n")
 }
 
 test "one variable too many" with scenarios {
   names = List.filled_by(1000, i => "x{i + 1}").join(", ")
-  expect_refused("{names} in 1..1\ny in 1..1", "2:1: a template can have at most 1,000 variables")
+  text = "{names} in 1..1\ny in 1..1\nquestion: [[x1]]\nanswer: [[x1]]"
+  expect run_on(text, each("--all", "--plan")) == CommandResult {
+    exit_code: 1,
+    stderr: "exgen: in:2:1: a template can have at most 1,000 variables\n",
+  }
 }
 
 test "one condition too many" with scenarios {
   chain = "require x1" + "=x1".repeat(5000)
-  expect_refused(
-    "x1 in 1..2\n{chain}\n{chain}\nrequire x1 = 1",
-    "4:9: a template can have at most 10,000 conditions",
-  )
+  text = "x1 in 1..2\n{chain}\n{chain}\nrequire x1 = 1\nquestion: [[x1]]\nanswer: [[x1]]"
+  expect run_on(text, each("--all", "--plan")) == CommandResult {
+    exit_code: 1,
+    stderr: "exgen: in:4:9: a template can have at most 10,000 conditions\n",
+  }
 }
 
 test "a template with no answer" with scenarios {
-  expect_ending(
-    "a in 1..2\nquestion: [[a]]",
-    "in",
-    1,
-    "exgen: in: a template needs `question:` and `answer:` lines\n",
-  )
+  expect ending_of(run_on("a in 1..2\nquestion: [[a]]"))
+    == (1, "exgen: in: a template needs `question:` and `answer:` lines\n")
 }
 
 test "an answer with no value" with scenarios {
-  expect_ending(
-    "a in 0..1\nquestion: [[a]]\nanswer: [[1 / a]]",
-    "in",
-    1,
-    "exgen: in:3:9: this blank has no value for (a = 0), which the conditions allow\n",
-  )
+  text = "a in 0..1\nquestion: [[a]]\nanswer: [[1 / a]]"
+  expect ending_of(run_on(text))
+    == (1, "exgen: in:3:9: this blank has no value for (a = 0), which the conditions allow\n")
 }
 
 test "questions that read alike" with scenarios {
-  expect_ending(
-    "a in -1..1\nquestion: [[a^2]]\nanswer: [[a]]",
-    "in --all",
-    0,
-    "exgen: note: 1 version repeats an earlier question\nexgen: 3 versions in 3 steps: there are no others\n",
-  )
-}
-
-// What's printed after the generator, by a run that succeeds.
-fn expect_sheet(text: Str, questions: [Text], answers: [Text]) {
-  with_template(text, () => {
-    ended = run_command("in --all")
-    expect ended.exit_code == 0
-    expect ended.stdout.cut_text("\nQuestions\n\n").1
-      == "{questions.join("\n")}\n\nAnswer key\n\n{answers.join("\n")}\n"
-  })
+  text = "a in -1..1\nquestion: [[a^2]]\nanswer: [[a]]"
+  expect ending_of(run_on(text, "--all"))
+    == (
+      0,
+      "exgen: note: 1 version repeats an earlier question\nexgen: 3 versions in 3 steps: there are no others\n",
+    )
 }
 
 test "prices in steps of five cents" with scenarios {
@@ -175,15 +149,17 @@ test "prices in steps of five cents" with scenarios {
     question: $[[p / 100: decimal 2]]
     answer: [[p / 5]]
     """
-  expect_sheet(text, ["1. $1.00", "2. $1.05", "3. $1.10"], ["1. 20", "2. 21", "3. 22"])
+  ended = run_on(text, "--all")
+  expect ended.exit_code == 0
+  expect sheet_of(ended) == sheet(["$1.00", "$1.05", "$1.10"], ["20", "21", "22"])
 }
 
 test "the remainder of a fraction has the divisor's sign" with scenarios {
-  expect_sheet(
-    "a in -2..2\nquestion: [[a / 3 mod 0.25]]\nanswer: [[a / 3 mod (-1 / 4)]]",
-    ["1. 1/12", "2. 1/6", "3. 0", "4. 1/12", "5. 1/6"],
-    ["1. -1/6", "2. -1/12", "3. 0", "4. -1/6", "5. -1/12"],
-  )
+  text = "a in -2..2\nquestion: [[a / 3 mod 0.25]]\nanswer: [[a / 3 mod (-1 / 4)]]"
+  ended = run_on(text, "--all")
+  expect ended.exit_code == 0
+  expect sheet_of(ended)
+    == sheet(["1/12", "1/6", "0", "1/12", "1/6"], ["-1/6", "-1/12", "0", "-1/6", "-1/12"])
 }
 
 test "a remainder by zero has no value, and nor does the gcd of a fraction" with scenarios {
@@ -194,77 +170,66 @@ test "a remainder by zero has no value, and nor does the gcd of a fraction" with
     question: [[a]]
     answer: [[1.5 mod (a / 2): decimal]]
     """
-  expect_sheet(text, ["1. 2", "2. 4", "3. 8"], ["1. 0.5", "2. 1.5", "3. 1.5"])
+  ended = run_on(text, "--all")
+  expect ended.exit_code == 0
+  expect sheet_of(ended) == sheet(["2", "4", "8"], ["0.5", "1.5", "1.5"])
 }
 
 test "a missing file" with scenarios {
-  expect_ending("", "x", 2, "exgen: \"x\": no such file or folder\n")
+  scenarios.run(main, autostart: false, () => {
+    expect ending_of(run_command("x")) == (2, "exgen: \"x\": no such file or folder\n")
+  })
 }
 
 test "ten versions are picked, unless another count is asked for" with scenarios {
-  with_template("a in 1..1000000\nquestion: [[a]]\nanswer: [[a]]", () => {
-    picked = run_command("in")
-    expect picked.exit_code == 0
-    expect picked.stderr == "exgen: 10 versions in 10 steps: as many as were asked for\n"
-    expect run_command("in -n 10 --seed 1") == picked
-    expect run_command("in --seed 2").stdout != picked.stdout
-    expect run_command("in -n 3 --limit 2").exit_code == 4
-    expect run_command("in -n 0").exit_code == 2
-    expect run_command("in -n 3 --all").exit_code == 2
-  })
+  text = "a in 1..1000000\nquestion: [[a]]\nanswer: [[a]]"
+  picked = run_on(text)
+  expect picked.exit_code == 0
+  expect picked.stderr == "exgen: 10 versions in 10 steps: as many as were asked for\n"
+  expect run_on(text, "-n 10 --seed 1") == picked
+  expect run_on(text, "--seed 2").stdout != picked.stdout
+  expect run_on(text, "-n 3 --limit 2").exit_code == 4
+  expect run_on(text, "-n 0").exit_code == 2
+  expect run_on(text, "-n 3 --all").exit_code == 2
 }
 
 test "picks from a search that was cut short say so, and exit with 4" with scenarios {
   // Draws seldom hit such small numbers, and the search in order stops while a is 2.
-  expect_ending(
-    "a, b in 1..1000\nrequire a^2 + b^2 < 10\nquestion: [[a]] [[b]]\nanswer: [[a]]",
-    "in -n 3 --limit 5000",
-    4,
-    "exgen: 3 versions in 5,000 steps: as many as were asked for, but the work limit was reached, so they may favor earlier values (see --limit)\n",
-  )
+  text = "a, b in 1..1000\nrequire a^2 + b^2 < 10\nquestion: [[a]] [[b]]\nanswer: [[a]]"
+  expect ending_of(run_on(text, "-n 3 --limit 5000"))
+    == (
+      4,
+      "exgen: 3 versions in 5,000 steps: as many as were asked for, but the work limit was reached, so they may favor earlier values (see --limit)\n",
+    )
 }
 
 test "a narrowed choice is still printed" with scenarios {
-  with_template("a in 1..1000000\nrequire 1 mod a = 0\nquestion: [[a]]\nanswer: [[1 / a]]", () => {
-    (narrowed, finished) = (run_command("in -n 1 --limit 100"), run_command("in -n 1"))
-    expect narrowed.exit_code == 4 and narrowed.stderr.contains("may favor earlier values")
-    expect finished.exit_code == 0 and narrowed.stdout == finished.stdout
-    expect narrowed.stdout.ends_with("\nQuestions\n\n1. 1\n\nAnswer key\n\n1. 1\n")
-  })
+  text = "a in 1..1000000\nrequire 1 mod a = 0\nquestion: [[a]]\nanswer: [[1 / a]]"
+  (narrowed, finished) = (run_on(text, "-n 1 --limit 100"), run_on(text, "-n 1"))
+  expect narrowed.exit_code == 4 and narrowed.stderr.contains("may favor earlier values")
+  expect finished.exit_code == 0 and narrowed.stdout == finished.stdout
+  expect narrowed.stdout.ends_with("\nQuestions\n\n1. 1\n\nAnswer key\n\n1. 1\n")
 }
 
 test "draws that find enough with the very last step succeed" with scenarios {
-  expect_ending(
-    "a, b in 1..9\nquestion: [[a]] [[b]]\nanswer: [[a]]",
-    "in -n 1 --limit 2",
-    0,
-    "exgen: 1 version in 2 steps: as many as were asked for\n",
-  )
+  text = "a, b in 1..9\nquestion: [[a]] [[b]]\nanswer: [[a]]"
+  expect ending_of(run_on(text, "-n 1 --limit 2"))
+    == (0, "exgen: 1 version in 2 steps: as many as were asked for\n")
 }
 
 test "a search that finishes with the very last step succeeds" with scenarios {
   // The draws take 200 steps and miss, and the search takes 200 and finds two.
-  expect_ending(
-    "a in 1..100\nrequire a < 3\nquestion: [[a]]\nanswer: [[a]]",
-    "in -n 1 --limit 400 --seed 7",
-    0,
-    "exgen: 1 version in 400 steps: as many as were asked for\n",
-  )
+  text = "a in 1..100\nrequire a < 3\nquestion: [[a]]\nanswer: [[a]]"
+  expect ending_of(run_on(text, "-n 1 --limit 400 --seed 7"))
+    == (0, "exgen: 1 version in 400 steps: as many as were asked for\n")
 }
 
 test "fewer versions than were asked for" with scenarios {
-  expect_ending(
-    products,
-    "in -n 3",
-    3,
-    "exgen: 2 versions in 8 steps: there are no others, so this is fewer than were asked for\n",
-  )
-}
-
-fn expect_run(text: Str, arguments: Str, exit_code: u8, stdout: Str, stderr: Str) {
-  with_template(text, () => {
-    expect run_command(arguments) == CommandResult { exit_code, stdout, stderr }
-  })
+  expect ending_of(run_on(products, "-n 3"))
+    == (
+      3,
+      "exgen: 2 versions in 8 steps: there are no others, so this is fewer than were asked for\n",
+    )
 }
 
 test "each case has its own generator and its own answer" with scenarios {
@@ -335,7 +300,7 @@ test "each case has its own generator and its own answer" with scenarios {
     exgen: 6 versions in 37 steps: there are no others
 
     """
-  expect_run(text, "in --all", 0, printed, told)
+  expect run_on(text, "--all") == CommandResult { stdout: printed, stderr: told }
 }
 
 test "a case's lines follow the shared ones, and only need values in its versions" with scenarios {
@@ -398,7 +363,7 @@ test "a case's lines follow the shared ones, and only need values in its version
     exgen: 2 versions in 42 steps: there are no others
 
     """
-  expect_run(text, "in --all", 0, printed, told)
+  expect run_on(text, "--all") == CommandResult { stdout: printed, stderr: told }
 }
 
 test "a case may be called whole, and a variable may be called case" with scenarios {
@@ -457,7 +422,7 @@ test "a case may be called whole, and a variable may be called case" with scenar
     exgen: 5 versions in 24 steps: there are no others
 
     """
-  expect_run(text, "in --all", 0, printed, told)
+  expect run_on(text, "--all") == CommandResult { stdout: printed, stderr: told }
 }
 
 test "the places that a case can't fill go to the others" with scenarios {
@@ -528,7 +493,7 @@ test "the places that a case can't fill go to the others" with scenarios {
     exgen: 11 versions in 96 steps: as many as were asked for
 
     """
-  expect_run(text, "in -n 11 --limit 3000", 0, printed, told)
+  expect run_on(text, "-n 11 --limit 3000") == CommandResult { stdout: printed, stderr: told }
 }
 
 test "a case that gets nowhere doesn't starve another, and the exit code is 4" with scenarios {
@@ -574,7 +539,8 @@ test "a case that gets nowhere doesn't starve another, and the exit code is 4" w
     exgen: 4 versions in 516 steps: as many as were asked for, but the work limit was reached, so they may favor earlier values (see --limit)
 
     """
-  expect_run(text, "in -n 4 --limit 1000", 4, printed, told)
+  expect run_on(text, "-n 4 --limit 1000")
+    == CommandResult { exit_code: 4, stdout: printed, stderr: told }
 }
 
 test "a `require` after the first case" with scenarios {
@@ -587,13 +553,10 @@ test "a `require` after the first case" with scenarios {
     case even: a mod 2 = 0
     answer: Even
     """
-  expect_run(
-    text,
-    "in --all",
-    1,
-    "",
-    "exgen: in:5:1: `require` has to come before the first case\n",
-  )
+  expect run_on(text, "--all") == CommandResult {
+    exit_code: 1,
+    stderr: "exgen: in:5:1: `require` has to come before the first case\n",
+  }
 }
 
 test "a case with no answer" with scenarios {
@@ -604,13 +567,10 @@ test "a case with no answer" with scenarios {
     answer: Odd
     case even: a mod 2 = 0
     """
-  expect_run(
-    text,
-    "in --all",
-    1,
-    "",
-    "exgen: in:5:1: case even needs `question:` and `answer:` lines, shared or its own\n",
-  )
+  expect run_on(text, "--all") == CommandResult {
+    exit_code: 1,
+    stderr: "exgen: in:5:1: case even needs `question:` and `answer:` lines, shared or its own\n",
+  }
 }
 
 test "with --plan, a case needs no question or answer" with scenarios {
@@ -628,7 +588,8 @@ test "with --plan, a case needs no question or answer" with scenarios {
     yield (a)
 
     """
-  expect_run("a in 1..2\ncase x: a = 1\ncase y: a = 2", "in --plan", 0, printed, "")
+  text = "a in 1..2\ncase x: a = 1\ncase y: a = 2"
+  expect run_on(text, "--plan") == CommandResult { stdout: printed }
 }
 
 test "a combination that makes two cases true" with scenarios {
@@ -655,19 +616,17 @@ test "a combination that makes two cases true" with scenarios {
 
     """
   told = "exgen: in:5:1: cases positive and negative are both true for (a = 0), which the conditions allow\n"
-  expect_run(text, "in --all", 1, printed, told)
+  expect run_on(text, "--all") == CommandResult { exit_code: 1, stdout: printed, stderr: told }
 }
 
 test "only a combination that's chosen puts a key in doubt" with scenarios {
   text = "a in 1..2\nquestion: [[a]]\nanswer: A\ncase one: a = 1\ncase two: a = 2\ncase big: a > 1"
-  with_template(text, () => {
-    expect run_command("in -n 1").exit_code == 0
-    expect run_command("in --all --limit 1").exit_code == 4
-    ended = run_command("in -n 2")
-    expect ended.exit_code == 1 and not ended.stdout.contains("Questions")
-    expect ended.stderr
-      == "exgen: in:6:1: cases two and big are both true for (a = 2), which the conditions allow\n"
-  })
+  expect run_on(text, "-n 1").exit_code == 0
+  expect run_on(text, "--all --limit 1").exit_code == 4
+  ended = run_on(text, "-n 2")
+  expect ended.exit_code == 1 and not ended.stdout.contains("Questions")
+  expect ended.stderr
+    == "exgen: in:6:1: cases two and big are both true for (a = 2), which the conditions allow\n"
 }
 
 test "the endings go by the total, and the tally marks each case that the limit stopped"
@@ -675,28 +634,29 @@ test "the endings go by the total, and the tally marks each case that the limit 
   text =
     "a in 1..3\nquestion: [[a]]\nanswer: A\ncase low: a < 2\ncase high: a > 2\ncase huge: a > 9"
   limit_reached = "the work limit was reached, so there may be more (see --limit)"
-  (arguments, exit_code, tally, closing) = each(
+  (options, exit_code, tally, closing) = each(
     (
-      "in --all --limit 8",
+      "--all --limit 8",
       4,
       "low 1, high 0 (cut short), huge 0 (cut short)",
       "1 version in 8 steps: {limit_reached}",
     ),
     (
-      "in --limit 2",
+      "--limit 2",
       4,
       "low 0 (cut short), high 0 (cut short), huge 0 (cut short)",
       "0 versions in 0 steps: {limit_reached}",
     ),
     (
-      "in -n 3",
+      "-n 3",
       3,
       "low 1, high 1, huge 0",
       "2 versions in 36 steps: there are no others, so this is fewer than were asked for",
     ),
   )
 
-  expect_ending(text, arguments, u8(exit_code), "exgen: cases: {tally}\nexgen: {closing}\n")
+  expect ending_of(run_on(text, options))
+    == (exit_code, "exgen: cases: {tally}\nexgen: {closing}\n")
 }
 
 const book = """
@@ -739,7 +699,7 @@ test "a variable is set, and not the others on its line" with scenarios {
 
     """
   told = "exgen: 3 versions in 9 steps: there are no others\n"
-  expect_run(text, "in --set a=3 --all", 0, printed, told)
+  expect run_on(text, "--set a=3 --all") == CommandResult { stdout: printed, stderr: told }
 }
 
 test "several variables are set, in any order" with scenarios {
@@ -771,7 +731,8 @@ test "several variables are set, in any order" with scenarios {
 
     """
   told = "exgen: 1 version in 31 steps: as many as were asked for\n"
-  expect_run(book, "in --set c=6 --set a=1 --set b=-5 -n 1", 0, printed, told)
+  expect run_on(book, "--set c=6 --set a=1 --set b=-5 -n 1")
+    == CommandResult { stdout: printed, stderr: told }
 }
 
 test "a variable that would be calculated is set" with scenarios {
@@ -813,7 +774,7 @@ test "a variable that would be calculated is set" with scenarios {
 
     """
   told = "exgen: 3 versions in 15 steps: there are no others\n"
-  expect_run(text, "in --set c=-7 --all", 0, printed, told)
+  expect run_on(text, "--set c=-7 --all") == CommandResult { stdout: printed, stderr: told }
 }
 
 test "the tally goes by the values that were set" with scenarios {
@@ -882,7 +843,8 @@ test "the tally goes by the values that were set" with scenarios {
     exgen: 5 versions in 35 steps: there are no others
 
     """
-  expect_run(text, "in --set a=1 --set c=1 --all", 0, printed, told)
+  expect run_on(text, "--set a=1 --set c=1 --all")
+    == CommandResult { stdout: printed, stderr: told }
 }
 
 test "the conditions don't allow the values that were set" with scenarios {
@@ -901,7 +863,8 @@ test "the conditions don't allow the values that were set" with scenarios {
 
     """
   told = "exgen: 0 versions in 15 steps: no combination satisfies the conditions\n"
-  expect_run(book, "in --set r=4 --set s=-2", 3, printed, told)
+  expect run_on(book, "--set r=4 --set s=-2")
+    == CommandResult { exit_code: 3, stdout: printed, stderr: told }
 }
 
 test "--plan shows the values that were set" with scenarios {
@@ -919,7 +882,7 @@ test "--plan shows the values that were set" with scenarios {
           yield (a, b, c, r, s)
 
     """
-  expect_run(book, "in --set a=1 --plan", 0, printed, "")
+  expect run_on(book, "--set a=1 --plan") == CommandResult { stdout: printed }
 }
 
 test "a wrong setting is quoted as it was typed, and nothing is printed" with scenarios {
@@ -933,7 +896,8 @@ test "a wrong setting is quoted as it was typed, and nothing is printed" with sc
   )
 
   text = "a, b in 2..5\nquestion: [[a]] x [[b]]\nanswer: [[a * b]]"
-  expect_run(text, "in {settings} {each("", "--all", "--plan")}", 2, "", "exgen: --set {told}\n")
+  expect run_on(text, "{settings} {each("", "--all", "--plan")}")
+    == CommandResult { exit_code: 2, stderr: "exgen: --set {told}\n" }
 }
 
 test "a setting doesn't hide a mistake in the template's text" with scenarios {
@@ -943,16 +907,14 @@ test "a setting doesn't hide a mistake in the template's text" with scenarios {
     ("a in 1..2\nquestion: [[a]]", "in: a template needs `question:` and `answer:` lines"),
   )
 
-  expect_run(text, "in --set {each("a=1", "a=-7", "b=1")}", 1, "", "exgen: {told}\n")
+  expect run_on(text, "--set {each("a=1", "a=-7", "b=1")}")
+    == CommandResult { exit_code: 1, stderr: "exgen: {told}\n" }
 }
 
 test "no work is spent on a variable's other values" with scenarios {
-  expect_ending(
-    "a in 1..1000000000000\nquestion: [[a]]\nanswer: [[a]]",
-    "in --set a=999999999999 --limit 1 --all",
-    0,
-    "exgen: 1 version in 1 step: there are no others\n",
-  )
+  text = "a in 1..1000000000000\nquestion: [[a]]\nanswer: [[a]]"
+  expect ending_of(run_on(text, "--set a=999999999999 --limit 1 --all"))
+    == (0, "exgen: 1 version in 1 step: there are no others\n")
 }
 
 test "an answer that has to be a multiple of 5 is still calculated" with scenarios {
@@ -978,7 +940,7 @@ test "an answer that has to be a multiple of 5 is still calculated" with scenari
               yield (a, b, c, d, e, s)
 
     """
-  expect_run(text, "in --plan", 0, printed, "")
+  expect run_on(text, "--plan") == CommandResult { stdout: printed }
 }
 
 test "an answer that has to be coprime to 30 is still calculated" with scenarios {
@@ -1040,13 +1002,10 @@ test "an answer that has to be coprime to 30 is still calculated" with scenarios
     15. 29
 
     """
-  expect_run(
-    text,
-    "in --all --limit 500",
-    0,
-    printed,
-    "exgen: 15 versions in 341 steps: there are no others\n",
-  )
+  expect run_on(text, "--all --limit 500") == CommandResult {
+    stdout: printed,
+    stderr: "exgen: 15 versions in 341 steps: there are no others\n",
+  }
 }
 
 test "a condition on a remainder or a gcd gets the loops that `whole` does" with scenarios {
@@ -1058,11 +1017,9 @@ test "a condition on a remainder or a gcd gets the loops that `whole` does" with
     question: [[a]] [[b]] [[c]] [[d]] [[e]]
     answer: [[s]]
     """
-  with_template(text, () => {
-    ended = run_command("in --limit 1000")
-    expect ended.exit_code == 0
-    expect ended.stdout.contains("for e in 1..100:\n          let s = ")
-  })
+  ended = run_on(text, "--limit 1000")
+  expect ended.exit_code == 0
+  expect ended.stdout.contains("for e in 1..100:\n          let s = ")
 }
 
 test "six fractions are reduced in order" with scenarios {
@@ -1104,7 +1061,7 @@ test "six fractions are reduced in order" with scenarios {
                             yield (a, b, c, d, e, f, g, h, i, j, k, l, p, q, r, s, t, u)
 
     """
-  expect_run(text, "in --plan", 0, printed, "")
+  expect run_on(text, "--plan") == CommandResult { stdout: printed }
 }
 
 test "ten last digits are calculated in order" with scenarios {
@@ -1186,13 +1143,10 @@ test "ten last digits are calculated in order" with scenarios {
     10. A
 
     """
-  expect_run(
-    text,
-    "in --limit 10000",
-    0,
-    printed,
-    "exgen: note: 9 versions repeat an earlier question\nexgen: 10 versions in 200 steps: as many as were asked for\n",
-  )
+  expect run_on(text, "--limit 10000") == CommandResult {
+    stdout: printed,
+    stderr: "exgen: note: 9 versions repeat an earlier question\nexgen: 10 versions in 200 steps: as many as were asked for\n",
+  }
 }
 
 test "a quotient of 0 / 0 is ruled out before it's calculated" with scenarios {
@@ -1247,7 +1201,10 @@ test "a quotient of 0 / 0 is ruled out before it's calculated" with scenarios {
     10. 3
 
     """
-  expect_run(text, "in --all", 0, printed, "exgen: 10 versions in 55 steps: there are no others\n")
+  expect run_on(text, "--all") == CommandResult {
+    stdout: printed,
+    stderr: "exgen: 10 versions in 55 steps: there are no others\n",
+  }
 }
 
 test "a quotient that's set to 0 / 0 has no versions" with scenarios {
@@ -1276,13 +1233,11 @@ test "a quotient that's set to 0 / 0 has no versions" with scenarios {
         yield (a, b, x)
 
     """
-  expect_run(
-    text,
-    "in --set a=0 --set b=0",
-    3,
-    printed,
-    "exgen: 0 versions in 9 steps: no combination satisfies the conditions\n",
-  )
+  expect run_on(text, "--set a=0 --set b=0") == CommandResult {
+    exit_code: 3,
+    stdout: printed,
+    stderr: "exgen: 0 versions in 9 steps: no combination satisfies the conditions\n",
+  }
 }
 
 test "a zero divisor that isn't a denominator still gives every value" with scenarios {
@@ -1325,7 +1280,10 @@ test "a zero divisor that isn't a denominator still gives every value" with scen
     6. 0
 
     """
-  expect_run(text, "in --all", 0, printed, "exgen: 6 versions in 8 steps: there are no others\n")
+  expect run_on(text, "--all") == CommandResult {
+    stdout: printed,
+    stderr: "exgen: 6 versions in 8 steps: there are no others\n",
+  }
 }
 
 test "every slope is found, with no test for a vertical line" with scenarios {
@@ -1336,10 +1294,8 @@ test "every slope is found, with no test for a vertical line" with scenarios {
     question: [[a]] [[b]] [[c]] [[d]]
     answer: [[m]]
     """
-  with_template(text, () => {
-    ended = run_command("in --all --limit 400000")
-    expect ended.exit_code == 0 and ended.stderr.starts_with("exgen: 35,358 versions in ")
-  })
+  ended = run_on(text, "--all --limit 400000")
+  expect ended.exit_code == 0 and ended.stderr.starts_with("exgen: 35,358 versions in ")
 }
 
 test "draws go on where a calculation loops over a wide range" with scenarios {
@@ -1377,13 +1333,10 @@ test "draws go on where a calculation loops over a wide range" with scenarios {
     3. 0
 
     """
-  expect_run(
-    text,
-    "in --set m=0 --set y=3 -n 3 --limit 1000",
-    0,
-    printed,
-    "exgen: note: 2 versions repeat an earlier question\nexgen: 3 versions in 9 steps: as many as were asked for\n",
-  )
+  expect run_on(text, "--set m=0 --set y=3 -n 3 --limit 1000") == CommandResult {
+    stdout: printed,
+    stderr: "exgen: note: 2 versions repeat an earlier question\nexgen: 3 versions in 9 steps: as many as were asked for\n",
+  }
 }
 
 test "horizontal lines are picked from the whole range" with scenarios {
@@ -1397,12 +1350,10 @@ test "horizontal lines are picked from the whole range" with scenarios {
     answer: [[u]]
     """
   settings = each("--set m=0 --set k=3", "--set m=0", "--set k=3")
-  with_template(text, () => {
-    ended = run_command("in {settings} --set y=3 --set v=3")
-    expect ended.exit_code == 0
-    questions = (ended.stdout.cut_text("Questions\n\n").1 else "").lines().first_items(10)
-    expect questions.count(line => line.cut(' ').1?.to_int() is some(x) and x > -4500) >= 5
-  })
+  ended = run_on(text, "{settings} --set y=3 --set v=3")
+  expect ended.exit_code == 0
+  questions = (sheet_of(ended) else "").lines().first_items(10)
+  expect questions.count(line => line.cut(' ').1?.to_int() is some(x) and x > -4500) >= 5
 }
 
 const fraction_text: [u8] = embed "../examples/fraction.txt"
@@ -1421,22 +1372,19 @@ table Example | text: [u8]     | versions: Str {
 
 test "each example has all of its versions" with scenarios {
   example = each(Example.all)
-  with_template(example.text.utf8_lossy(), () => {
-    ended = run_command("in --all")
-    expect ended.exit_code == 0
-    expect ended.stderr.starts_with("exgen: {example.versions} versions in ")
-  })
+  ended = run_on(example.text.utf8_lossy(), "--all")
+  expect ended.exit_code == 0
+  expect ended.stderr.starts_with("exgen: {example.versions} versions in ")
 }
 
 test "thirty quadratics have ten of each kind, however rare" with scenarios {
-  with_template(roots_text.utf8_lossy(), () => {
-    expect run_command("in --all").stderr
-      .starts_with("exgen: cases: two 10496, one 53, none 4580\n")
-    picked = run_command("in -n 30")
-    expect picked.exit_code == 0
-    expect picked.stderr.starts_with("exgen: cases: two 10, one 10, none 10\n")
-    expect run_command("in -n 30") == picked and run_command("in -n 30 --seed 2") != picked
-  })
+  expect run_on(roots_text.utf8_lossy(), "--all").stderr
+    .starts_with("exgen: cases: two 10496, one 53, none 4580\n")
+  picked = run_on(roots_text.utf8_lossy(), "-n 30")
+  expect picked.exit_code == 0
+  expect picked.stderr.starts_with("exgen: cases: two 10, one 10, none 10\n")
+  expect run_on(roots_text.utf8_lossy(), "-n 30") == picked
+    and run_on(roots_text.utf8_lossy(), "-n 30 --seed 2") != picked
 }
 
 // A changed byte is most likely to get past the reader if it's one that templates use.
