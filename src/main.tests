@@ -232,20 +232,11 @@ test "fewer versions than were asked for" with scenarios {
     )
 }
 
-test "each case has its own generator and its own answer" with scenarios {
-  text = """
-    a in 1..1
-    b in 2..4
-    c in 3..4
-    question: How many real roots has [[a, b, c: terms x^2, x, 1]] = 0?
+// examples/roots.txt, with these ranges in place of its comment and its own.
+fn roots_with(ranges: Str) -> Text { "{ranges}\n{example("roots").lines()[3..].join("\n")}" }
 
-    case two: b^2 > 4*a*c
-    answer: Two
-    case one: b^2 = 4*a*c
-    answer: One, x = [[-b / (2*a)]]
-    case none: b^2 < 4*a*c
-    answer: None
-    """
+test "each case has its own generator and its own answer" with scenarios {
+  text = roots_with("a in 1..1\nb in 2..4\nc in 3..4")
   printed = """
     Generator for two
 
@@ -543,16 +534,15 @@ test "a case that gets nowhere doesn't starve another, and the exit code is 4" w
     == CommandResult { exit_code: 4, stdout: printed, stderr: told }
 }
 
+const first_case = """
+  a in 1..4
+  question: Is [[a]] odd or even?
+  case odd: a mod 2 = 1
+  answer: Odd
+  """
+
 test "a `require` after the first case" with scenarios {
-  text = """
-    a in 1..4
-    question: Is [[a]] odd or even?
-    case odd: a mod 2 = 1
-    answer: Odd
-    require a > 1
-    case even: a mod 2 = 0
-    answer: Even
-    """
+  text = "{first_case}\nrequire a > 1\ncase even: a mod 2 = 0\nanswer: Even"
   expect run_on(text, "--all") == CommandResult {
     exit_code: 1,
     stderr: "exgen: in:5:1: `require` has to come before the first case\n",
@@ -560,14 +550,7 @@ test "a `require` after the first case" with scenarios {
 }
 
 test "a case with no answer" with scenarios {
-  text = """
-    a in 1..4
-    question: Is [[a]] odd or even?
-    case odd: a mod 2 = 1
-    answer: Odd
-    case even: a mod 2 = 0
-    """
-  expect run_on(text, "--all") == CommandResult {
+  expect run_on("{first_case}\ncase even: a mod 2 = 0", "--all") == CommandResult {
     exit_code: 1,
     stderr: "exgen: in:5:1: case even needs `question:` and `answer:` lines, shared or its own\n",
   }
@@ -659,17 +642,6 @@ test "the endings go by the total, and the tally marks each case that the limit 
     == (exit_code, "exgen: cases: {tally}\nexgen: {closing}\n")
 }
 
-const book = """
-  a in 1..3
-  b, c in -40..40
-  r, s in -9..9
-  require b = -a * (r + s)
-  require c = a * r * s
-  require r < s
-  question: Solve [[a, b, c: terms x^2, x, 1]] = 0.
-  answer: x = [[r]] or x = [[s]]
-  """
-
 test "a variable is set, and not the others on its line" with scenarios {
   text = """
     a, b in 2..5
@@ -710,15 +682,15 @@ test "several variables are set, in any order" with scenarios {
       for b in -5..-5:
         for c in 6..6:
           for r in -9..9:
-            if a = 0:                                         # line 4
+            if a = 0:                                         # line 6
               require -a * r - b = 0
               let s be each of -9..9
             else:
               require (-a * r - b) mod a = 0
               let s = (-a * r - b) / a
               require -9 <= s <= 9
-            require c = a * r * s                             # line 5
-            require r < s                                     # line 6
+            require c = a * r * s                             # line 7
+            require r < s                                     # line 8
             yield (a, b, c, r, s)
 
     Questions
@@ -731,7 +703,7 @@ test "several variables are set, in any order" with scenarios {
 
     """
   told = "exgen: 1 version in 31 steps: as many as were asked for\n"
-  expect run_on(book, "--set c=6 --set a=1 --set b=-5 -n 1")
+  expect run_on(example("quadratic"), "--set c=6 --set a=1 --set b=-5 -n 1")
     == CommandResult { stdout: printed, stderr: told }
 }
 
@@ -778,19 +750,7 @@ test "a variable that would be calculated is set" with scenarios {
 }
 
 test "the tally goes by the values that were set" with scenarios {
-  text = """
-    a in 1..9
-    b in -2..2
-    c in 0..1
-    question: How many real roots has [[a, b, c: terms x^2, x, 1]] = 0?
-
-    case two: b^2 > 4*a*c
-    answer: Two
-    case one: b^2 = 4*a*c
-    answer: One, x = [[-b / (2*a)]]
-    case none: b^2 < 4*a*c
-    answer: None
-    """
+  text = roots_with("a in 1..9\nb in -2..2\nc in 0..1")
   printed = """
     Generator for two
 
@@ -853,17 +813,17 @@ test "the conditions don't allow the values that were set" with scenarios {
 
     for r in 4..4:
       for s in -2..-2:
-        require r < s                                         # line 6
+        require r < s                                         # line 8
         for a in 1..3:
-          let b = -a * (r + s)                                # line 4
+          let b = -a * (r + s)                                # line 6
           require -40 <= b <= 40
-          let c = a * r * s                                   # line 5
+          let c = a * r * s                                   # line 7
           require -40 <= c <= 40
           yield (a, b, c, r, s)
 
     """
   told = "exgen: 0 versions in 15 steps: no combination satisfies the conditions\n"
-  expect run_on(book, "--set r=4 --set s=-2")
+  expect run_on(example("quadratic"), "--set r=4 --set s=-2")
     == CommandResult { exit_code: 3, stdout: printed, stderr: told }
 }
 
@@ -874,15 +834,15 @@ test "--plan shows the values that were set" with scenarios {
     for a in 1..1:
       for r in -9..9:
         for s in -9..9:
-          require r < s                                       # line 6
-          let b = -a * (r + s)                                # line 4
+          require r < s                                       # line 8
+          let b = -a * (r + s)                                # line 6
           require -40 <= b <= 40
-          let c = a * r * s                                   # line 5
+          let c = a * r * s                                   # line 7
           require -40 <= c <= 40
           yield (a, b, c, r, s)
 
     """
-  expect run_on(book, "--set a=1 --plan") == CommandResult { stdout: printed }
+  expect run_on(example("quadratic"), "--set a=1 --plan") == CommandResult { stdout: printed }
 }
 
 test "a wrong setting is quoted as it was typed, and nothing is printed" with scenarios {
@@ -917,15 +877,18 @@ test "no work is spent on a variable's other values" with scenarios {
     == (0, "exgen: 1 version in 1 step: there are no others\n")
 }
 
-test "an answer that has to be a multiple of 5 is still calculated" with scenarios {
-  text = """
+fn five_squares(condition: Str) -> Text {
+  """
     a, b, c, d, e in 1..100
     s in 1..1000000
     require s = a^2 + b^2 + c^2 + d^2 + e^2
-    require s mod 5 = 0
+    require {condition}
     question: Add the squares of [[a]], [[b]], [[c]], [[d]] and [[e]].
     answer: [[s]]
     """
+}
+
+test "an answer that has to be a multiple of 5 is still calculated" with scenarios {
   printed = """
     Generator
 
@@ -940,7 +903,7 @@ test "an answer that has to be a multiple of 5 is still calculated" with scenari
               yield (a, b, c, d, e, s)
 
     """
-  expect run_on(text, "--plan") == CommandResult { stdout: printed }
+  expect run_on(five_squares("s mod 5 = 0"), "--plan") == CommandResult { stdout: printed }
 }
 
 test "an answer that has to be coprime to 30 is still calculated" with scenarios {
@@ -1009,15 +972,8 @@ test "an answer that has to be coprime to 30 is still calculated" with scenarios
 }
 
 test "a condition on a remainder or a gcd gets the loops that `whole` does" with scenarios {
-  text = """
-    a, b, c, d, e in 1..100
-    s in 1..1000000
-    require s = a^2 + b^2 + c^2 + d^2 + e^2
-    require {each("whole(s / 5)", "s mod 5 = 0", "s mod 5 = 2", "gcd(s, 10) = 1")}
-    question: [[a]] [[b]] [[c]] [[d]] [[e]]
-    answer: [[s]]
-    """
-  ended = run_on(text, "--limit 1000")
+  condition = each("whole(s / 5)", "s mod 5 = 0", "s mod 5 = 2", "gcd(s, 10) = 1")
+  ended = run_on(five_squares(condition), "--limit 1000")
   expect ended.exit_code == 0
   expect ended.stdout.contains("for e in 1..100:\n          let s = ")
 }
@@ -1149,15 +1105,17 @@ test "ten last digits are calculated in order" with scenarios {
   }
 }
 
+// The quotient is 0 / 0 where a and b are 0.
+const quotient = """
+  a in 0..2
+  b in -2..2
+  x in -10000000..10000000
+  require x = (a + b) / (a - b)
+  question: Divide [[a]] + [[b: bracketed]] by [[a]] - [[b: bracketed]].
+  answer: [[x]]
+  """
+
 test "a quotient of 0 / 0 is ruled out before it's calculated" with scenarios {
-  text = """
-    a in 0..2
-    b in -2..2
-    x in -10000000..10000000
-    require x = (a + b) / (a - b)
-    question: Divide [[a]] + [[b: bracketed]] by [[a]] - [[b: bracketed]].
-    answer: [[x]]
-    """
   printed = """
     Generator
 
@@ -1201,21 +1159,13 @@ test "a quotient of 0 / 0 is ruled out before it's calculated" with scenarios {
     10. 3
 
     """
-  expect run_on(text, "--all") == CommandResult {
+  expect run_on(quotient, "--all") == CommandResult {
     stdout: printed,
     stderr: "exgen: 10 versions in 55 steps: there are no others\n",
   }
 }
 
 test "a quotient that's set to 0 / 0 has no versions" with scenarios {
-  text = """
-    a in 0..2
-    b in -2..2
-    x in -10000000..10000000
-    require x = (a + b) / (a - b)
-    question: Divide [[a]] + [[b: bracketed]] by [[a]] - [[b: bracketed]].
-    answer: [[x]]
-    """
   printed = """
     Generator
 
@@ -1233,7 +1183,7 @@ test "a quotient that's set to 0 / 0 has no versions" with scenarios {
         yield (a, b, x)
 
     """
-  expect run_on(text, "--set a=0 --set b=0") == CommandResult {
+  expect run_on(quotient, "--set a=0 --set b=0") == CommandResult {
     exit_code: 3,
     stdout: printed,
     stderr: "exgen: 0 versions in 9 steps: no combination satisfies the conditions\n",
@@ -1356,42 +1306,38 @@ test "horizontal lines are picked from the whole range" with scenarios {
   expect questions.count(line => line.cut(' ').1?.to_int() is some(x) and x > -4500) >= 5
 }
 
-const fraction_text: [u8] = embed "../examples/fraction.txt"
-const interest_text: [u8] = embed "../examples/interest.txt"
-const linear_text: [u8] = embed "../examples/linear.txt"
-const quadratic_text: [u8] = embed "../examples/quadratic.txt"
-const roots_text: [u8] = embed "../examples/roots.txt"
+const examples = embed "../examples/"
 
-// The counts were worked out separately, by trying every combination in Python.
-table Example | text: [u8]     | versions: Str {
-  fraction    | fraction_text  | "72"
-  interest    | interest_text  | "675"
-  linear      | linear_text    | "28,400"
-  quadratic   | quadratic_text | "311"
+// The template in examples/NAME.txt.
+fn example(name: Str) -> Text {
+  (_, bytes) =
+    examples.first_where(((file, _)) => file == "{name}.txt") else panic("there's no such example")
+  bytes.utf8_lossy()
 }
 
 test "each example has all of its versions" with scenarios {
-  example = each(Example.all)
-  ended = run_on(example.text.utf8_lossy(), "--all")
+  // The counts were worked out separately, by trying every combination in Python.
+  (name, versions) =
+    each(("fraction", "72"), ("interest", "675"), ("linear", "28,400"), ("quadratic", "311"))
+  ended = run_on(example(name), "--all")
   expect ended.exit_code == 0
-  expect ended.stderr.starts_with("exgen: {example.versions} versions in ")
+  expect ended.stderr.starts_with("exgen: {versions} versions in ")
 }
 
 test "thirty quadratics have ten of each kind, however rare" with scenarios {
-  expect run_on(roots_text.utf8_lossy(), "--all").stderr
-    .starts_with("exgen: cases: two 10496, one 53, none 4580\n")
-  picked = run_on(roots_text.utf8_lossy(), "-n 30")
+  text = example("roots")
+  expect run_on(text, "--all").stderr.starts_with("exgen: cases: two 10496, one 53, none 4580\n")
+  picked = run_on(text, "-n 30")
   expect picked.exit_code == 0
   expect picked.stderr.starts_with("exgen: cases: two 10, one 10, none 10\n")
-  expect run_on(roots_text.utf8_lossy(), "-n 30") == picked
-    and run_on(roots_text.utf8_lossy(), "-n 30 --seed 2") != picked
+  expect run_on(text, "-n 30") == picked and run_on(text, "-n 30 --seed 2") != picked
 }
 
 // A changed byte is most likely to get past the reader if it's one that templates use.
 const template_bytes = "0123456789abrs+-*/^()=<>!,.:#[] \né"
 
 test "a damaged template is refused or runs, and never panics" (edits: List<(u16, u8?)>) {
-  var text = copy each(quadratic_text, roots_text)
+  var text = example(each("quadratic", "roots")).into_bytes()
   for (position, replacement) in edits.first_items(3) {
     at = Int(position) % text.size
     if replacement is some(choice) {
