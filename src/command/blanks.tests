@@ -1,5 +1,5 @@
 // The values that fill the blanks in a question or an answer.
-import server/scenarios
+import server/scenarios { CommandResult }
 import ../main { ending_of, run_on, sheet_of }
 
 fn numbered(lines: [Text]) -> Text {
@@ -47,4 +47,23 @@ test "an answer with no value" with scenarios {
   text = "a in 0..1\nquestion: [[a]]\nanswer: [[1 / a]]"
   expect ending_of(run_on(text))
     == (1, "exgen: in:3:9: this blank has no value for (a = 0), which the conditions allow\n")
+}
+
+test "a decimal that would have to be rounded" with scenarios {
+  text = """
+    p in 10..10
+    n in 2..4
+    question: Share $[[p]] among [[n]].
+    answer: $[[p / n: decimal 2]] each
+    """
+  printed = """
+    Generator
+
+    for p in 10..10:
+      for n in 2..4:
+        yield (p, n)
+
+    """
+  told = "exgen: in:4:10: this decimal would have to be rounded for (p = 10, n = 3), which the conditions allow\n"
+  expect run_on(text, "--all") == CommandResult { exit_code: 1, stdout: printed, stderr: told }
 }

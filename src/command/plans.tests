@@ -103,6 +103,33 @@ test "a condition on a remainder or a gcd gets the loops that `whole` does" with
   expect ended.stdout.contains("for e in 1..100:\n          let s = ")
 }
 
+test "rare multiples are looped over, where that lets a full run finish" with scenarios {
+  text = """
+    a, b, c in 1..200
+    v in 1..100000
+    require v = a * b * c
+    require v mod 10000 = 0
+    """
+  printed = """
+    Generator
+
+    for v in 1..100000:
+      require v mod 10000 = 0                                 # line 4
+      for a in 1..200:
+        for b in 1..200:
+          if a * b = 0:                                       # line 3
+            require v = 0
+            let c be each of 1..200
+          else:
+            require v mod (a * b) = 0
+            let c = v / (a * b)
+            require 1 <= c <= 200
+          yield (a, b, c, v)
+
+    """
+  expect run_on(text, "--plan") == CommandResult { stdout: printed }
+}
+
 test "six fractions are reduced in order" with scenarios {
   text = """
     a, b, c, d, e, f, g, h, i, j, k, l in 10..99
@@ -228,4 +255,40 @@ test "ten last digits are calculated in order" with scenarios {
     stdout: printed,
     stderr: "exgen: note: 9 versions repeat an earlier question\nexgen: 10 versions in 200 steps: as many as were asked for\n",
   }
+}
+
+test "a total is calculated after the parts that it adds up" with scenarios {
+  text = """
+    a, b, c, d, e, f, g, h in 10..99
+    p, q, r, s in 1..50
+    total in 4..200
+    require total = p + q + r + s
+    require p = gcd(a, b) and q = gcd(c, d)
+    require r = gcd(e, f) and s = gcd(g, h)
+    """
+  printed = """
+    Generator
+
+    for a in 10..99:
+      for b in 10..99:
+        let p = gcd(a, b)                                     # line 5
+        require 1 <= p <= 50
+        for c in 10..99:
+          for d in 10..99:
+            let q = gcd(c, d)                                 # line 5
+            require 1 <= q <= 50
+            for e in 10..99:
+              for f in 10..99:
+                let r = gcd(e, f)                             # line 6
+                require 1 <= r <= 50
+                for g in 10..99:
+                  for h in 10..99:
+                    let s = gcd(g, h)                         # line 6
+                    require 1 <= s <= 50
+                    let total = p + q + r + s                 # line 4
+                    require 4 <= total <= 200
+                    yield (a, b, c, d, e, f, g, h, p, q, r, s, total)
+
+    """
+  expect run_on(text, "--plan") == CommandResult { stdout: printed }
 }

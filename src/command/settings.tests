@@ -218,6 +218,7 @@ test "a wrong setting is quoted as it was typed, and nothing is printed" with sc
     ("--set a", `"a": expected NAME=VALUE`),
     ("--set -a", `"-a": expected NAME=VALUE`),
     ("--set 'a= 3.0'", `"a= 3.0": the value has to be a whole number in digits`),
+    ("--set a=6", `"a=6": a is declared in 2..5`),
     ("--set a=06", `"a=06": a is declared in 2..5`),
   )
 

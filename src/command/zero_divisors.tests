@@ -133,6 +133,100 @@ test "a quotient that's set to 0 / 0 has no versions" with scenarios {
   }
 }
 
+test "a denominator that has the calculated variable in it is tested without it" with scenarios {
+  text = """
+    a in 0..1
+    b in 0..2
+    c in -1..0
+    x in -50..50
+    require b / (a * x + c) = 2
+    question: Solve [[b]] / ([[a, c: terms x, 1]]) = 2.
+    answer: x = [[x]]
+    """
+  printed = """
+    Generator
+
+    for a in 0..1:
+      for c in -1..0:
+        require a != 0 or c != 0                              # line 5
+        for b in 0..2:
+          if 2 * a = 0:                                       # line 5
+            require b - 2 * c = 0
+            let x be each of -50..50
+          else:
+            require (b - 2 * c) mod (2 * a) = 0
+            let x = (b - 2 * c) / (2 * a)
+            require -50 <= x <= 50
+          require b / (a * x + c) = 2                         # line 5
+          yield (a, b, c, x)
+
+    Questions
+
+    1. Solve 2 / (x - 1) = 2.
+    2. Solve 2 / (x) = 2.
+
+    Answer key
+
+    1. x = 2
+    2. x = 1
+
+    """
+  told = "exgen: 2 versions in 32 steps: there are no others\n"
+  expect run_on(text, "--all") == CommandResult { stdout: printed, stderr: told }
+}
+
+test "of two denominators, only the one that makes the divisor zero is tested" with scenarios {
+  text = """
+    a in 0..2
+    b in 1..2
+    c in 0..2
+    x in -50..50
+    require x / a = b / c
+    question: Solve x/[[a]] = [[b]]/[[c]].
+    answer: x = [[x]]
+    """
+  printed = """
+    Generator
+
+    for b in 1..2:
+      for a in 0..2:
+        for c in 0..2:
+          require c != 0                                      # line 5
+          if c = 0:                                           # line 5
+            require b * a = 0
+            let x be each of -50..50
+          else:
+            require (b * a) mod c = 0
+            let x = b * a / c
+            require -50 <= x <= 50
+          require x / a = b / c                               # line 5
+          yield (a, b, c, x)
+
+    Questions
+
+    1. Solve x/1 = 1/1.
+    2. Solve x/2 = 1/1.
+    3. Solve x/2 = 1/2.
+    4. Solve x/1 = 2/1.
+    5. Solve x/1 = 2/2.
+    6. Solve x/2 = 2/1.
+    7. Solve x/2 = 2/2.
+
+    Answer key
+
+    1. x = 1
+    2. x = 2
+    3. x = 1
+    4. x = 2
+    5. x = 1
+    6. x = 4
+    7. x = 2
+
+    """
+  told = "exgen: 7 versions in 67 steps: there are no others\n"
+  expect run_on(text, "--all") == CommandResult { stdout: printed, stderr: told }
+}
+
 test "every slope is found, with no test for a vertical line" with scenarios {
   text = """
     a, b, c, d in -9..9
