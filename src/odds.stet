@@ -1,6 +1,7 @@
 // Guesses how often a condition holds. Only a generator's speed depends on this.
 import ./facts
 import ./formula { Condition, Expr, Operator }
+import ./template { Template }
 import ./variable { Variable }
 
 // An equation usually holds for one value of its widest variable, but `s mod 5 = 0` holds for many
@@ -9,6 +10,9 @@ pub type Outlook =
   | narrow  // Nothing, so the equation passes one value in all of s's range.
   | broad   // It passes half of them, as `whole(s / 5)` is taken to.
   | likely  // It passes one in five, going by a modulus that's written as a number.
+
+// For each of a template's requirements, the fraction of combinations that pass it.
+pub type PassRates = List<F64>
 
 data Blur { variables: Set<Size> = Set(), largest_modulus: F64 = 1.0 }
 
@@ -69,10 +73,16 @@ fn rarity(equation: Condition, variables: [Variable], outlook: Outlook) -> F64 {
   if outlook == :broad { broad } else { min(max(broad, blur.largest_modulus), narrow) }
 }
 
-pub fn pass_rate(condition: Condition, variables: [Variable], outlook: Outlook) -> F64 {
+fn pass_rate(condition: Condition, variables: [Variable], outlook: Outlook) -> F64 {
   match condition {
     :compare(:equal, _, _) => 1.0 / rarity(condition, variables, outlook)
     :compare(:unequal, _, _) => 0.9
     else => 0.5
   }
+}
+
+pub fn pass_rates(template: Template, outlook: Outlook) -> PassRates {
+  template.requirements.map(
+    requirement => pass_rate(requirement.condition, template.variables, outlook)
+  )
 }
