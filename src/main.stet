@@ -22,12 +22,12 @@ type Count = Int where it >= 1
 // Turns an exercise's template into a generator, and runs it to make questions and an answer key.
 data Options {
   file: cli.File,
-  count: Count?,             // how many versions to pick at random (default 10)
-  all: Bool,                 // make every version, in the generator's order
-  seed: Int = 1,             // another seed picks other versions
-  limit: Size = 10_000_000,  // the most steps that the generator may take
-  set: List<cli.AnyText>,    // give a variable this value in every version
-  plan: Bool,                // print the generator, and don't run it
+  count: Count?,                       // how many versions to pick at random (default 10)
+  all: Bool,                           // make every version, in the generator's order
+  seed: Int = 1,                       // another seed picks other versions
+  limit: Size = search.default_limit,  // the most steps that the generator may take
+  set: List<cli.AnyText>,              // give a variable this value in every version
+  plan: Bool,                          // print the generator, and don't run it
 } where not (all and count is not none), "--count can't be used with --all"
 
 Options is cli.Cli {

@@ -1,5 +1,3 @@
-import ./search
-
 // Lists the variables in the order that they're set, with = after each that's calculated.
 fn plan(text: Str) -> Text {
   parsed = template.parse(text)

@@ -28,11 +28,14 @@ fn full_run_steps(generator: Generator) -> (F64, F64) {
 }
 
 // Draws are quick where valid combinations are common, but can't show that no more exist. So they
-// leave half of the work for a full run, and only give up sooner if that's sure to finish.
+// leave half of the work for a full run.
+pub fn share_for_draws(limit: Size) -> Size { limit / 2 }
+
+// The draws only give up before they've used their share if a full run is sure to finish.
 fn steps_for_draws(generator: Generator, limit: Size) -> Int {
   (steps, most_steps) = full_run_steps(generator)
   is_sure = steps + F64(generator.steps.size) + most_steps <= F64(limit)
-  (if is_sure { steps } else { most_steps }).to_int_clamped(0, limit / 2)
+  (if is_sure { steps } else { most_steps }).to_int_clamped(0, share_for_draws(limit))
 }
 
 // A search has room for about this many numbers, or 8 MB, even if fewer combinations are wanted. If

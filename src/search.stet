@@ -6,6 +6,9 @@ import ./meaning
 import ./reservoir { Reservoir }
 import ./template { Template }
 
+// The work limit, unless --limit gives another.
+pub const default_limit: Size = 10_000_000
+
 // Counts steps: each value that a loop tries, each calculation and each test.
 pub type Work { pub readonly limit: Size, pub readonly used: Size = 0 }
   claim @used <= @limit
