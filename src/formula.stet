@@ -151,3 +151,37 @@ pub fn Condition.mentioned(self) -> List<Size> {
   @add_mentioned(edit mentioned)
   mentioned.keys()
 }
+
+// What an expression divides by, from the inside out.
+fn Expr.denominators(self) -> List<Expr> {
+  claim every values: List<Int> {
+    if meaning.value(self, values) is not none {
+      every each in result { meaning.is_nonzero(each, values) }
+    }
+  }
+
+  match self {
+    :number(_) | :variable(_) => []
+    :negative(inner) | :abs(inner) => inner.denominators()
+    :binary(operator, left, right) => {
+      var found = left.denominators() + right.denominators()
+      if operator == :divide { found.push(right) }
+      found
+    }
+  }
+}
+
+// Some of what a condition divides by. None of these is zero if it holds.
+pub fn Condition.denominators(self) -> List<Expr> {
+  claim every values: List<Int> {
+    if meaning.holds(self, values) {
+      every each in result { meaning.is_nonzero(each, values) }
+    }
+  }
+
+  match self {
+    :compare(_, left, right) => left.denominators() + right.denominators()
+    :is_whole(expr) => expr.denominators()
+    else => []
+  }
+}

@@ -2,6 +2,7 @@
 //
 // This module builds one from any order of the variables, and is proved to keep the template's
 // meaning. So the planner, which chooses that order, can only make a generator fast or slow.
+import ./denominators
 import ./meaning { condition_reads, expr_reads, holds }
 import ./solve { Solution }
 import ./template { Requirement, Template }
@@ -190,9 +191,9 @@ fn arrange(template: Template, order: [Choice]) -> Generator {
   Generator { template, steps: draft.steps }
 }
 
-// A zero denominator can make a calculation try its variable's whole range, as m = 0 / 0 does,
-// though no value can pass. These tests rule that out.
-fn denominator_tests(plain: Generator, order: [Choice]) -> List<Requirement> {
+// Goes through a generator's steps, and collects the tests of denominators that each calculation
+// needs, given the tests that come before it.
+fn missing_tests(plain: Generator, order: [Choice]) -> List<Requirement> {
   claim every values: List<Int> {
     if plain.template.is_satisfied_by(values) {
       every test in result { holds(test.condition, values) }
@@ -205,10 +206,15 @@ fn denominator_tests(plain: Generator, order: [Choice]) -> List<Requirement> {
   for step in plain.steps {
     if step is :test(requirement) { known.learn(requirement.condition) }
     :calculate(variable, solution, line) = step else continue
-    if solution.replaces_equation or not known.may_loop(solution) { continue }
     equation = equations[variable] else panic("a calculation has no equation")
-    tests = solve.denominator_tests(requirements[equation].condition, variable, variables)
-    for test in known.choose_tests(solution, tests) {
+    tests = denominators.needed_tests(
+      requirements[equation].condition,
+      variable,
+      solution,
+      variables,
+      edit known,
+    )
+    for test in take tests {
       needed.push(Requirement { condition: Frozen.of(test), line })
     }
   }
@@ -217,11 +223,14 @@ fn denominator_tests(plain: Generator, order: [Choice]) -> List<Requirement> {
 }
 
 // Arranges the template's conditions in this order, with any tests of denominators that it needs.
+//
+// Which of those it needs depends on the tests that come before each calculation, so it's arranged
+// once without them. Arranging it again then puts each as early as it can run, like any condition.
 pub fn build(template: Template, order: [Choice]) -> Generator {
   claim result.template == template
 
   plain = arrange(template, order)
-  tests = denominator_tests(plain, order)
+  tests = missing_tests(plain, order)
   if tests.is_empty() { return plain }
   tested = Template { variables: template.variables, requirements: template.requirements + tests }
   Generator { template, steps: arrange(tested, order).steps }

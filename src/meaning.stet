@@ -35,6 +35,10 @@ pub spec fn value(expr: Expr, values: [Int]) -> Ratio? {
   }
 }
 
+pub spec fn is_nonzero(expr: Expr, values: [Int]) -> Bool {
+  value(expr, values) is some(ratio) and ratio.top != 0
+}
+
 spec fn is_related(relation: Relation, a: Ratio, b: Ratio) -> Bool {
   difference = a.minus(b).sign()
   match relation {

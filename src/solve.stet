@@ -2,7 +2,7 @@
 import ./algebra { constant, difference, negative, product, sum, whole_value }
 import ./facts
 import ./formula { Condition, Expr }
-import ./meaning { holds, value }
+import ./meaning { holds, is_nonzero, value }
 import ./variable { Variable, are_in_range }
 
 // Multiplying out nested fractions can double their size at each level. Past this size, it's better
@@ -93,7 +93,7 @@ fn clear_fractions(expr: Expr, variables: [Variable]) -> Cleared? {
 }
 
 // slope * variable + offset
-data Linear { slope: Expr, offset: Expr }
+pub data Linear { slope: Expr, offset: Expr }
 
 spec fn Linear.stands_for(self, expr: Expr, variable: Size, values: [Int]) -> Bool {
   if value(expr, values) is none { return true }
@@ -169,82 +169,16 @@ pub fn solve(equation: Condition, variable: Size, variables: [Variable]) -> Solu
   Solution { divisor, dividend, replaces_equation }
 }
 
-spec fn is_nonzero(expr: Expr, values: [Int]) -> Bool {
-  value(expr, values) is some(ratio) and ratio.top != 0
-}
-
-// What an expression divides by, from the inside out.
-fn denominators(expr: Expr) -> List<Expr> {
-  claim every values: List<Int> {
-    if value(expr, values) is not none {
-      every each in result { is_nonzero(each, values) }
-    }
-  }
-
-  match expr {
-    :number(_) | :variable(_) => []
-    :negative(inner) | :abs(inner) => denominators(inner)
-    :binary(operator, left, right) => {
-      var found = denominators(left) + denominators(right)
-      if operator == :divide { found.push(right) }
-      found
-    }
-  }
-}
-
-// Some of what a condition divides by. None of these is zero if it holds.
-pub fn denominators_in(condition: Condition) -> List<Expr> {
-  claim every values: List<Int> {
-    if holds(condition, values) {
-      every each in result { is_nonzero(each, values) }
-    }
-  }
-
-  match condition {
-    :compare(_, left, right) => denominators(left) + denominators(right)
-    :is_whole(expr) => denominators(expr)
-    else => []
-  }
-}
-
-fn nonzero_test(expr: Expr) -> Condition {
-  claim every values: List<Int> { holds(result, values) == is_nonzero(expr, values) }
-
-  :compare(:unequal, expr, constant(0))
-}
-
-// A test that doesn't read the variable, and fails if this is zero whatever the variable is.
-fn denominator_test(denominator: Expr, variable: Size, variables: [Variable]) -> Condition? {
+// Writes an expression as a fraction, and returns its numerator if that's linear in the variable.
+pub fn linear_numerator(expr: Expr, variable: Size, variables: [Variable]) -> Linear? {
   require variable < variables.size
-  claim if result is some(test) {
+  claim if result is some(linear) {
     every values: List<Int> {
-      if are_in_range(variables, values) and is_nonzero(denominator, values) { holds(test, values) }
+      if are_in_range(variables, values) and is_nonzero(expr, values) {
+        is_nonzero(linear.slope, values) or is_nonzero(linear.offset, values)
+      }
     }
   }
 
-  if not denominator.mentions(variable) { return nonzero_test(denominator) }
-  cleared = try clear_fractions(denominator, variables)
-  Linear { slope, offset } = try as_linear(cleared.top, variable, variables)
-  if algebra.is_constant(slope, 0) { return nonzero_test(offset) }
-  if algebra.is_constant(offset, 0) { return nonzero_test(slope) }
-  :either(nonzero_test(slope), nonzero_test(offset))
-}
-
-// Tests of an equation's denominators that can run before it's solved for the variable.
-pub fn denominator_tests(
-  equation: Condition,
-  variable: Size,
-  variables: [Variable],
-) -> List<Condition> {
-  require variable < variables.size
-
-  // They lose no values that satisfy the equation.
-  claim every values: List<Int> {
-    if are_in_range(variables, values) and holds(equation, values) {
-      every test in result { holds(test, values) }
-    }
-  }
-
-  denominators_in(equation)
-    .filter_map(denominator => denominator_test(denominator, variable, variables))
+  as_linear((try clear_fractions(expr, variables)).top, variable, variables)
 }

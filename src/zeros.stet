@@ -12,7 +12,7 @@ pub type Known { variables: List<Variable>, nonzero: Set<Expr> = Set() }
 pub fn Known.new(take variables: List<Variable>) -> Known { Known { variables } }
 
 // The expression is zero only if one of these is.
-fn factors(expr: Expr) -> List<Expr> {
+pub fn factors(expr: Expr) -> List<Expr> {
   match expr {
     :negative(inner) | :abs(inner) | :binary(:divide | :power, inner, _) => factors(inner)
     :binary(:multiply | :lcm, left, right) => factors(left) + factors(right)
@@ -45,7 +45,7 @@ fn Known.add_order(edit self, low: Expr, high: Expr, is_strict: Bool) {
 
 // Takes it that this test has passed.
 pub fn Known.learn(edit self, test: Condition) {
-  for denominator in solve.denominators_in(test) { @add_nonzero(denominator) }
+  for denominator in test.denominators() { @add_nonzero(denominator) }
   match test {
     :compare(:unequal, a, b) | :opposite(:compare(:equal, a, b)) =>
       @add_nonzero(algebra.difference(a, b))
@@ -108,7 +108,7 @@ fn with_zero_for(factor: Expr, expr: Expr) -> Expr {
 }
 
 // Whether the divisor and the dividend may both be zero where this expression is.
-fn Known.may_loop_at_zero(edit self, solution: Solution, expr: Expr) -> Bool {
+pub fn Known.may_loop_at_zero(edit self, solution: Solution, expr: Expr) -> Bool {
   factors(expr).any(factor => {
     if not @may_be_zero(factor) { return false }
     both = [with_zero_for(factor, solution.divisor), with_zero_for(factor, solution.dividend)]
@@ -122,38 +122,4 @@ fn Known.may_loop_at_zero(edit self, solution: Solution, expr: Expr) -> Bool {
 
 pub fn Known.may_loop(edit self, solution: Solution) -> Bool {
   @may_be_zero(solution.dividend) and @may_loop_at_zero(solution, solution.divisor)
-}
-
-// Chooses which of the tests from solve.denominator_tests to run before a calculation, and takes it
-// that those have passed.
-pub fn Known.choose_tests(edit self, solution: Solution, tests: [Condition]) -> List<Condition> {
-  claim every test in result { tests.has(test) }
-
-  // In x / a = b / c, only c makes the divisor zero. Once that's tested, a needn't be.
-  causes = Set.of(factors(solution.divisor))
-  var chosen = List<Condition>()
-  for is_first_round in [true, false] {
-    for test in tests {
-      zeroed = must_be_zero_to_fail(test)
-      if is_first_round
-          and not zeroed.flat_map(expr => factors(expr)).any(factor => causes.has(factor)) {
-        continue
-      }
-
-      if not chosen.has(test) and zeroed.all(expr => @may_loop_at_zero(solution, expr)) {
-        @learn(test)
-        chosen.push(test)
-      }
-    }
-  }
-
-  chosen
-}
-
-fn must_be_zero_to_fail(test: Condition) -> List<Expr> {
-  match test {
-    :either(left, right) => must_be_zero_to_fail(left) + must_be_zero_to_fail(right)
-    :compare(:unequal, expr, _) => [expr]
-    else => []
-  }
 }
