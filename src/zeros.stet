@@ -36,7 +36,7 @@ fn Known.add_order(edit self, low: Expr, high: Expr, is_strict: Bool) {
   if is_strict { @add_nonzero(algebra.difference(high, low)) }
   for (outer, inner) in [(high, low), (low, algebra.negative(high))] {
     if outer is not :number(_)
-        and @is_never_negative(inner)
+        and @seems_never_negative(inner)
         and (is_strict or not @may_be_zero(inner)) {
       @add_nonzero(outer)
     }
@@ -55,12 +55,14 @@ pub fn Known.learn(edit self, test: Condition) {
   }
 }
 
-fn Known.is_never_negative(self, expr: Expr) -> Bool {
+// A guess that goes further than facts.is_never_negative. It also passes an expression that may
+// have no value, such as `a^2 / b^2`, so nothing but speed may depend on it.
+fn Known.seems_never_negative(self, expr: Expr) -> Bool {
   match expr {
     :abs(_) | :binary(:gcd | :lcm, _, _) => true
     :binary(:power, _, :number(n)) if n.modulo(:small(2))?.equals(0) == true => true
-    :binary(:power, base, _) => @is_never_negative(base)
-    :binary(:multiply | :divide, a, b) => @is_never_negative(a) and @is_never_negative(b)
+    :binary(:power, base, _) => @seems_never_negative(base)
+    :binary(:multiply | :divide, a, b) => @seems_never_negative(a) and @seems_never_negative(b)
     else => facts.is_never_negative(expr, @variables)
   }
 }
@@ -87,7 +89,7 @@ fn Known.may_be_zero(self, expr: Expr) -> Bool {
     if @nonzero.has(factor) or facts.is_never_zero(factor, @variables) { return false }
     if factor is :binary(:gcd, a, b) { return @may_be_zero(a) and @may_be_zero(b) }
     summed = terms(factor)
-    if summed.size > 1 and summed.all(term => @is_never_negative(term)) {
+    if summed.size > 1 and summed.all(term => @seems_never_negative(term)) {
       return summed.all(term => @may_be_zero(term))
     }
 
@@ -107,19 +109,36 @@ fn with_zero_for(factor: Expr, expr: Expr) -> Expr {
   }
 }
 
+// Whether these may all be zero where the variable at `index` has this value.
+//
+// It narrows that variable's range while it asks, and then puts it back. This is asked for each
+// factor of each denominator, and copying up to 1,000 ranges every time would slow the planning.
+fn Known.may_be_zero_at(edit self, exprs: [Expr], index: Size, value: Int) -> Bool {
+  claim identical(self, old self)
+
+  declared = @variables[index]
+  @variables[index] = Variable { ..declared, low: value, high: value }
+  are_zero = exprs.all(expr => @may_be_zero(expr))
+  @variables[index] = declared
+  are_zero
+}
+
 // Whether the divisor and the dividend may both be zero where this expression is.
 pub fn Known.may_loop_at_zero(edit self, solution: Solution, expr: Expr) -> Bool {
+  claim identical(self, old self)
+
   factors(expr).any(factor => {
     if not @may_be_zero(factor) { return false }
     both = [with_zero_for(factor, solution.divisor), with_zero_for(factor, solution.dividend)]
+
+    // In `(a + 1) / (a - 1)`, the factor is only zero where a is 1, and there the dividend is 2.
     :at(index, value) = @root(factor) else return both.all(part => @may_be_zero(part))
-    declared = replace(edit @variables[index], Variable { name: "", low: value, high: value })
-    are_zero = both.all(part => @may_be_zero(part))
-    @variables[index] = declared
-    are_zero
+    @may_be_zero_at(both, index, value)
   })
 }
 
 pub fn Known.may_loop(edit self, solution: Solution) -> Bool {
+  claim identical(self, old self)
+
   @may_be_zero(solution.dividend) and @may_loop_at_zero(solution, solution.divisor)
 }
