@@ -43,6 +43,11 @@ test "any case can be at any place" {
   expect seen.size == 4 * 3
 }
 
+test "a single case's picks stay in the order that its sampler gives them" {
+  outcome = deal(cases_of("1..1000000", ["a < 30"]), 3, 5, 200)
+  expect outcome.picks.map(pick => pick.values) == [[1], [13], [21]]
+}
+
 // Each case takes 12 steps.
 test "a full run takes the cases in order, until the one limit is reached" {
   generators = cases_of("1..6", thirds)

@@ -5,12 +5,16 @@ import ./generator { Generator }
 import ./search { Run, Work }
 import ./zeros { Known }
 
-// Estimates the steps of a full run in which no test fails. The first has each calculation give one
-// value, and the second has any that may loop give its variable's whole range.
-fn full_run_steps(generator: Generator) -> (F64, F64) {
+// Estimates the steps of a full run in which no test fails.
+data FullRunSteps {
+  plain: F64,       // Each calculation gives one value.
+  with_loops: F64,  // Any calculation that may loop gives its variable's whole range.
+}
+
+fn full_run_steps(generator: Generator) -> FullRunSteps {
   variables = generator.template.variables
   var known = Known.new(variables)
-  var reach = 1.0, steps = 0.0, repeats = 1.0, most_steps = 0.0
+  var reach = 1.0, repeats = 1.0, plain = 0.0, with_loops = 0.0
   for step in generator.steps {
     match step {
       :each(index) => reach *= variables[index].value_count()
@@ -20,11 +24,11 @@ fn full_run_steps(generator: Generator) -> (F64, F64) {
       :test(requirement) => known.learn(requirement.condition)
     }
 
-    steps += reach
-    most_steps += reach * repeats
+    plain += reach
+    with_loops += reach * repeats
   }
 
-  (steps, most_steps)
+  FullRunSteps { plain, with_loops }
 }
 
 // Draws are quick where valid combinations are common, but can't show that no more exist. So they
@@ -33,9 +37,9 @@ pub fn share_for_draws(limit: Size) -> Size { limit / 2 }
 
 // The draws only give up before they've used their share if a full run is sure to finish.
 fn steps_for_draws(generator: Generator, limit: Size) -> Int {
-  (steps, most_steps) = full_run_steps(generator)
-  is_sure = steps + F64(generator.steps.size) + most_steps <= F64(limit)
-  (if is_sure { steps } else { most_steps }).to_int_clamped(0, share_for_draws(limit))
+  FullRunSteps { plain, with_loops } = full_run_steps(generator)
+  is_sure = plain + F64(generator.steps.size) + with_loops <= F64(limit)
+  (if is_sure { plain } else { with_loops }).to_int_clamped(0, share_for_draws(limit))
 }
 
 // A search has room for about this many numbers, or 8 MB, even if fewer combinations are wanted. If
@@ -45,8 +49,23 @@ const spare_numbers = 1_000_000
 // What a list takes beside its items, counted in numbers.
 const list_overhead = 6
 
+// How many combinations a search may hold.
+fn room_for(wanted: Int, variable_count: Size) -> Int {
+  max(wanted, spare_numbers / (variable_count + list_overhead))
+}
+
+// The search's seed mustn't use up a number that the shuffle would have had.
+fn seed_for_search(rng: Rng) -> u64 {
+  var ahead = copy rng
+  ahead.next()
+}
+
 // A search that finished has either kept all that it found, or found a surplus and kept enough.
 type Stage = drawing | kept_all | kept_enough | cut_short
+
+fn stage_after(is_complete: Bool, has_surplus: Bool) -> Stage {
+  if not is_complete { :cut_short } else if has_surplus { :kept_enough } else { :kept_all }
+}
 
 // Gives up to `wanted` of a generator's combinations one at a time, and only works when it's asked
 // for another. `pool` has new ones that the search in order found, shuffled, and is given out from
@@ -125,35 +144,43 @@ pub fn Sampler.pick(edit self, edit rng: Rng) -> List<Int>? {
   }
 
   if @stage == :drawing {
-    while @work.used < @draw_steps {
-      invariant @work.used == old @work.used + search.steps_taken()
-
-      if search.draw(@generator, edit rng, edit @work) is some(values) and @given.add(values) {
-        return values
-      }
-    }
-
-    room = max(@wanted, spare_numbers / (@generator.template.variables.size + list_overhead))
-
-    // The search's seed mustn't use up a number that the shuffle would have had.
-    var ahead = copy rng
-    Run { found, is_complete, dropped } = search.run(@generator, edit @work, room, ahead.next())
-    unused = shuffled_without(found, @given, edit rng)
-    places = @wanted - @given.size
-    @pool = unused.first_items(places).reversed()
-    prove every values: List<Int> { @pool.count_of(values) <= unused.count_of(values) }
-    @stage = if not is_complete {
-      :cut_short
-    } else if dropped == 0 and unused.size <= places {
-      :kept_all
-    } else {
-      :kept_enough
-    }
+    if @draw_new(edit rng) is some(values) { return values }
+    @fill_pool(edit rng)
   }
 
   values = try @pool.pop()
   @given.add(values)
   values
+}
+
+// Draws until it has a new combination to give. Returns none once the draws have used their steps.
+fn Sampler.draw_new(edit self, edit rng: Rng) -> List<Int>? {
+  proved require @stage == :drawing and @given.size < @wanted
+  claim if succeeds { @work.used == old @work.used + search.steps_taken() }
+
+  while @work.used < @draw_steps {
+    invariant @work.used == old @work.used + search.steps_taken()
+
+    if search.draw(@generator, edit rng, edit @work) is some(values) and @given.add(values) {
+      return values
+    }
+  }
+
+  none
+}
+
+// Runs the search in order with the work that's left, and picks what's still wanted from its finds.
+fn Sampler.fill_pool(edit self, edit rng: Rng) {
+  proved require @stage == :drawing
+
+  room = room_for(@wanted, @generator.template.variables.size)
+  Run { found, is_complete, dropped } =
+    search.run(@generator, edit @work, room, seed_for_search(rng))
+  unused = shuffled_without(found, @given, edit rng)
+  places = @wanted - @given.size
+  @pool = unused.first_items(places).reversed()
+  prove every values: List<Int> { @pool.count_of(values) <= unused.count_of(values) }
+  @stage = stage_after(is_complete, has_surplus: dropped > 0 or unused.size > places)
 }
 
 fn shuffled_without(

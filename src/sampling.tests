@@ -1,18 +1,22 @@
-import ./dealing
 import ./generator { Choice }
 import ./planner
 import ./template
 
-fn sampled(text: Str, count: Size, seed: Int = 1, limit: Size = 100_000) -> Run {
-  outcome = dealing.deal([planner.compile(template.parse(text))], count, seed, limit)
-  is_complete = outcome.picks.size < count and not outcome.is_cut_short()
-  Run { found: outcome.picks.map(pick => pick.values), is_complete }
+// What a sampler gave, in order, and the stage that it had then reached.
+data Sample { picks: List<List<Int>>, stage: Stage }
+
+fn sampled(text: Str, count: Size, seed: Int = 1, limit: Size = 100_000) -> Sample {
+  generator = planner.compile(template.parse(text))
+  var rng = random.new(seed), sampler = Sampler.new(generator, count, limit)
+  var picks = List<List<Int>>()
+  while picks.size < count and sampler.pick(edit rng) is some(values) { picks.push(values) }
+  Sample { picks, stage: sampler.stage }
 }
 
 const huge = "a, b, c in 1..1000000\nrequire a < b"
 
 test "a sample varies the outer loop, even where a full run couldn't" {
-  expect Set.of(sampled(huge, 20).found.map(values => values[0])).size == 20
+  expect Set.of(sampled(huge, 20).picks.map(values => values[0])).size == 20
 }
 
 test "a seed repeats its sample, and another gives a different one" {
@@ -22,18 +26,18 @@ test "a seed repeats its sample, and another gives a different one" {
 
 test "a full run finds what the draws miss" (seed: Int) {
   rare = "a, b in 1..12\nrequire a^2 + b^2 = 169"
-  expect sampled(rare, 2, seed).found.sorted() == [[5, 12], [12, 5]]
+  expect sampled(rare, 2, seed).picks.sorted() == [[5, 12], [12, 5]]
   short = sampled(rare, 3, seed)
-  expect short.is_complete and short.found.size == 2
+  expect short.stage == :kept_all and short.picks.size == 2
 }
 
 test "running out of work isn't taken for running out of combinations" {
   expect sampled("a in 1..1000\nrequire a^2 = 1000000", 1, limit: 20)
-    == Run { found: [], is_complete: false }
+    == Sample { picks: [], stage: :cut_short }
 }
 
 test "a template with no variables has one version" {
-  expect sampled("", 5) == Run { found: [[]], is_complete: true }
+  expect sampled("", 5) == Sample { picks: [[]], stage: :kept_all }
 }
 
 test "a sampler only works when it's asked, and then gives each combination once" (seed: Int) {
@@ -49,7 +53,7 @@ test "a sampler only works when it's asked, and then gives each combination once
 }
 
 test "a search whose finds all fit gives a seed the picks that it always has" {
-  expect sampled("a in 1..1000000\nrequire a < 30", 3, seed: 5, limit: 200).found
+  expect sampled("a in 1..1000000\nrequire a < 30", 3, seed: 5, limit: 200).picks
     == [[1], [13], [21]]
 }
 
