@@ -253,7 +253,8 @@ pub fn deal(generators: [Generator], count: Int, seed: Int, limit: Size) -> Outc
 
   proof shares_add_up(dealer.samplers, share)
 
-  // A single case has no turns to hide, and a seed keeps giving it the same order.
+  // Seeds rely on a single case not being shuffled (see sampling.stet). It has no turns to hide,
+  // and its picks have to stay in the order that its sampler gave them.
   if generators.size > 1 { dealer.shuffle(edit rng) }
   dealer.outcome()
 }

@@ -122,8 +122,10 @@ pub spec fn has_no_denominator(expr: Expr, values: [Int]) -> Bool {
 
 // Returns true if the expression is a whole number whenever it has a value.
 //
-// Inside a `mod` it looks harder at exponents, so that x = 7^(n mod 4) mod 10 is solved. Doing that
-// everywhere would be right too, but would change which versions an author's seed picks.
+// Inside a `mod` it looks harder at exponents, so that x = 7^(n mod 4) mod 10 is solved.
+//
+// Seeds rely on it doing that nowhere else (see sampling.stet). An equation such as x = 2^(n mod 4)
+// has to stay a test, since solving it would change the generator's loops.
 pub fn is_always_whole(expr: Expr, variables: [Variable], is_in_mod: Bool = false) -> Bool {
   claim if result {
     every values: List<Int> {

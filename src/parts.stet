@@ -6,7 +6,7 @@ import ./odds
 import ./template { Template }
 import ./variable { Variable }
 
-// Two or three unrelated equations are common in a single question, whose order should stay.
+// Two or three unrelated equations are common in a single question, so mixing those is no fault.
 const min_several = 4
 
 // The subject stands alone on one side, as p does in `p = gcd(a, b)`.

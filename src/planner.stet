@@ -87,8 +87,10 @@ fn finishes_first(
   steps <= affordable_steps and steps <= orderer.steps_of(rival.order, rates)
 }
 
-// Another order makes a seed pick other versions, and authors rely on theirs. So the usual order
-// stands, unless it has a fault that a rival mends.
+// The rival is only chosen if the usual order has a fault, and doesn't finish first in spite of it.
+//
+// Seeds rely on the usual order (see sampling.stet). It has to be chosen in every other template,
+// even where the rival would be quicker, and the estimates behind both have to stay the same.
 fn choose_order(template: Template) -> List<Choice> {
   var orderer = Orderer.new(template)
   usual = usual_order(template, edit orderer)

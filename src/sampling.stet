@@ -1,5 +1,10 @@
 // Picks some of a generator's combinations. The first few that its loops find would all share the
 // outer loop's value, so they're picked at random.
+//
+// Authors keep a template and a seed, and expect any release to make the same versions from them.
+// Those picks depend on the generator's steps, and on each random number that's used and its turn.
+// So a few things have to stay as they are, though another way would be just as right. The comment
+// on each starts with "Seeds rely on", and says what has to stay.
 import random { Rng }
 import ./generator { Generator }
 import ./search { Run, Work }
@@ -42,8 +47,10 @@ fn steps_for_draws(generator: Generator, limit: Size) -> Int {
   (if is_sure { plain } else { with_loops }).to_int_clamped(0, share_for_draws(limit))
 }
 
-// A search has room for about this many numbers, or 8 MB, even if fewer combinations are wanted. If
-// all that it finds fit, a seed picks the versions that it always has.
+// A search has room for about this many numbers, or 8 MB, even if fewer combinations are wanted.
+//
+// Seeds rely on the exact room that this and `list_overhead` give. It decides whether the shuffle
+// gets all that a search found, or a sample of it, and which sample.
 const spare_numbers = 1_000_000
 
 // What a list takes beside its items, counted in numbers.
@@ -54,7 +61,8 @@ fn room_for(wanted: Int, variable_count: Size) -> Int {
   max(wanted, spare_numbers / (variable_count + list_overhead))
 }
 
-// The search's seed mustn't use up a number that the shuffle would have had.
+// Seeds rely on the search's seed being the next random number, and on that number not being used
+// up: the shuffle that follows has to start from it too.
 fn seed_for_search(rng: Rng) -> u64 {
   var ahead = copy rng
   ahead.next()

@@ -52,7 +52,7 @@ test "a sampler only works when it's asked, and then gives each combination once
   expect sampler.pick(edit rng) is none and sampler.work.used == used
 }
 
-test "a search whose finds all fit gives a seed the picks that it always has" {
+test "a seed's picks from a search whose finds all fit" {
   expect sampled("a in 1..1000000\nrequire a < 30", 3, seed: 5, limit: 200).picks
     == [[1], [13], [21]]
 }

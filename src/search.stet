@@ -6,7 +6,8 @@ import ./meaning
 import ./reservoir { Reservoir }
 import ./template { Template }
 
-// The work limit, unless --limit gives another.
+// The work limit, unless --limit gives another. Seeds rely on this number (see sampling.stet),
+// since the planner goes by it whatever the limit is.
 pub const default_limit: Size = 10_000_000
 
 // Counts steps: each value that a loop tries, each calculation and each test.
