@@ -205,6 +205,8 @@ fn check_is_one_line(content: Str) {
   }
 }
 
+// This is its own function so that claims can tell a `require` line's condition from a case's.
+// `satisfy_lines_read` goes through its calls, which is how `parse` proves that none is lost.
 fn Template.read_requirement(self, edit input: Scanner) -> Condition {
   claim if succeeds { syntax.read_condition returned result }
 
@@ -265,12 +267,7 @@ fn Template.read_case(self, edit input: Scanner, line: Int) -> Case {
 
   if @cases.size >= max_cases { fail input.error("a template can have at most 20 cases") }
   input.expect_token("case")
-  if not (input.skip_to_token() is some(first) and first.is_letter()) {
-    fail input.error("expected a case's name")
-  }
-
-  start = input.offset()
-  name = input.eat_while(syntax.name_bytes)
+  (name, start) = read_name(edit input, "a case's name")
   if @cases.any(case => case.name == name) {
     fail input.error_at(start, "there's already a case called {name}")
   }
@@ -316,12 +313,7 @@ fn Template.read_declaration(edit self, edit input: Scanner) {
 }
 
 fn Template.read_new_name(self, edit input: Scanner, on_this_line: [Text]) -> Text {
-  if not (input.skip_to_token() is some(first) and first.is_letter()) {
-    fail input.error("expected a variable's name")
-  }
-
-  start = input.offset()
-  name = input.eat_while(syntax.name_bytes)
+  (name, start) = read_name(edit input, "a variable's name")
   if syntax.reserved_words.has(name) { fail input.error_at(start, "{name} is a reserved word") }
   if on_this_line.has(name) or @variables.any(variable => variable.name == name) {
     fail input.error_at(start, "{name} is already declared")
@@ -332,6 +324,16 @@ fn Template.read_new_name(self, edit input: Scanner, on_this_line: [Text]) -> Te
   }
 
   name
+}
+
+// Returns a name and where it starts. `expected` is for the message if there isn't one.
+fn read_name(edit input: Scanner, expected: Str) -> (Text, Int) {
+  if not (input.skip_to_token() is some(first) and first.is_letter()) {
+    fail input.error("expected {expected}")
+  }
+
+  start = input.offset()
+  (input.eat_while(syntax.name_bytes), start)
 }
 
 fn read_bound(edit input: Scanner) -> Int {
