@@ -36,10 +36,19 @@ Options is cli.Cli {
 
 fn Options.settings(self) -> List<Text> { @set.map(typed => typed.text()) }
 
-fn report(exit: Exit, message: Str) -> u8 {
-  claim result == exit.code and io.report(code: exit.code) called
+// Writes a line to standard error.
+fn tell(message: Str) {
+  claim Log.line called
 
-  io.report(exit.code, "exgen: {system.unquoted_line(message)}")
+  Log.line("exgen: {system.unquoted_line(message)}")
+}
+
+// Says why the command stops early, and returns the exit code that goes with that.
+fn report(exit: Exit, message: Str) -> u8 {
+  claim result == exit.code and tell(message) called
+
+  tell(message)
+  exit.code
 }
 
 fn find(generators: [Generator], options: Options) -> Attempt {
@@ -112,14 +121,13 @@ spec fn keeps_to(settings: Settings, written: Template, attempt: Attempt, code: 
 }
 
 spec fn has_tallied(exercise: Template, attempt: Attempt) -> Bool {
-  exercise.cases.is_empty() or any report(_, message) returned _ {
-    message == ending.tally_of(exercise.cases, attempt.outcome)
-  }
+  exercise.cases.is_empty()
+    or any tell(message) returned _ { message == ending.tally_of(exercise.cases, attempt.outcome) }
 }
 
 // The last message and the exit code are true of what was found.
 spec fn has_told(generators: [Generator], attempt: Attempt, code: u8) -> Bool {
-  last report(_, message) returned _ and attempt.is_told_truly(generators, code, message.bytes)
+  last tell(message) returned _ and attempt.is_told_truly(generators, code, message.bytes)
 }
 
 spec fn is_unworded(exercise: Template) -> Bool {
@@ -188,13 +196,14 @@ fn run(options: Options) -> u8 {
   claim if fails WrongSetting(_) { io.write_stdout never called }
 
   settings = setting.read_all(options.settings())
-  written = template.parse(io.read_text(options.file.path()))
-  if not options.plan and missing_wording(written, options.file.text()) is some(message) {
+  var exercise = template.parse(io.read_text(options.file.path()))
+  if not options.plan and missing_wording(exercise, options.file.text()) is some(message) {
     return report(:mistake, message)
   }
 
-  spec original = written
-  exercise = setting.apply(settings, written)
+  // The claims speak of the template as it was written, before the settings narrowed its ranges.
+  spec written = exercise
+  exercise = setting.apply(settings, exercise)
   generators = planner.compile_cases(exercise)
   io.write_stdout(listing.with_headings(generators, exercise.cases))
   if options.plan { return Exit.success.code }
@@ -205,7 +214,7 @@ fn run(options: Options) -> u8 {
   prove not is_unworded(exercise) and generator.are_for(generators, exercise)
   prove attempt.is_right_for(generators)
   prove every pick: Pick {
-    pick.is_valid_for(generators) == is_asked_for(pick, original, settings)
+    pick.is_valid_for(generators) == is_asked_for(pick, written, settings)
   }
 
   prove if not options.all and not attempt.outcome.is_cut_short() {
@@ -217,22 +226,21 @@ fn run(options: Options) -> u8 {
   io.write_stdout(sheet.text())
   repeats = sheet.repeated_questions()
   if repeats > 0 {
-    _ = report(
-      :success,
-      "note: {repeats.with_noun("version repeats", "versions repeat")} an earlier question",
-    )
+    tell("note: {repeats.with_noun("version repeats", "versions repeat")} an earlier question")
   }
 
-  if not exercise.cases.is_empty() {
-    _ = report(:success, ending.tally(exercise.cases, attempt.outcome))
-  }
+  if not exercise.cases.is_empty() { tell(ending.tally(exercise.cases, attempt.outcome)) }
 
   (exit, message) = attempt.summary()
 
   // This is why exit code 0 means an even mix.
   prove if exit.code == 0 { not attempt.outcome.is_cut_short() }
-  prove keeps_to(settings, original, attempt, exit.code)
-  report(exit, message)
+  prove keeps_to(settings, written, attempt, exit.code)
+  tell(message)
+
+  // This keeps the search for the last claim short too.
+  prove has_told(generators, attempt, exit.code)
+  exit.code
 }
 
 fn main() -> u8 {
