@@ -6,31 +6,18 @@ argument sets the number of templates.
 """
 import collections
 import itertools
-import os
 import random
 import re
-import subprocess
 import sys
 
-import reference
-from reference import NAMES, random_condition, truth, written
+from brute_force import NAMES, declarations, random_condition, random_ranges, satisfying, written
+from command import ALL_FOUND, CUT_SHORT, ENOUGH, LOPSIDED, NONE_EXIST, TOO_FEW, run
 
 CASE_NAMES = ["one", "whole", "in", "case", "a", "require", "Not_2"]
 
 # `order` has the combinations in the order that the case's generator finds them in `steps` steps.
 Case = collections.namedtuple("Case", "name condition valid generator order steps")
-Run = collections.namedtuple("Run", "picks cut_short steps ending")
-
-
-def command(lines, *options):
-    with open("cases", "w") as file:
-        file.write("\n".join(lines))
-    arguments = [os.environ["PROGRAM"], "cases", *map(str, options)]
-    return subprocess.run(arguments, capture_output=True, text=True)
-
-
-def holds(condition, values):
-    return truth(condition, dict(zip(NAMES, values))) == 1
+Outcome = collections.namedtuple("Outcome", "picks cut_short steps ending")
 
 
 def random_conditions(rng):
@@ -47,71 +34,68 @@ def random_conditions(rng):
 
 
 def random_exercise(rng):
-    lows = [rng.randint(-3, 1) for _ in NAMES]
-    ranges = [range(low, low + rng.randint(1, 4)) for low in lows]
+    ranges = random_ranges(rng, -3, 1, 4)
     shared = rng.choice([("!=", *rng.sample(NAMES, 2)), ("not", random_condition(rng, 0))])
-    head = [f"{name} in {r[0]}..{r[-1]}" for name, r in zip(NAMES, ranges)]
+    head = declarations(ranges)
     head += [f"require {written(shared, rng)}", "question: [[a]] [[b]] [[c]] [[d]]", "answer: A"]
-    allowed = [values for values in itertools.product(*ranges) if holds(shared, values)]
 
     lines, cases = list(head), []
     for condition, name in zip(random_conditions(rng), rng.sample(CASE_NAMES, 5)):
         text = written(condition, rng)
-        alone = command([*head, *[""] * (len(lines) - len(head)), f"require {text}"], "--all")
-        generator, _, sheet = alone.stdout.removeprefix("Generator\n\n").partition("\nQuestions")
-        order = [tuple(map(int, line.split())) for line in re.findall(r"\d\. ([-\d ]+)\n", sheet)]
-        steps = int(re.search(r"in ([\d,]+) step", alone.stderr)[1].replace(",", ""))
-        valid = [values for values in allowed if holds(condition, values)]
+        alone = run([*head, *[""] * (len(lines) - len(head)), f"require {text}"], "--all")
+        generator = alone.generators().removeprefix("Generator\n\n")
+        order, steps = alone.combinations(), alone.closing().steps
+        valid = satisfying(ranges, shared, condition)
         cases.append(Case(name, condition, valid, generator, order, steps))
         lines += [f"case {name}: {text}", f"answer: {name} [[a - d]]", f"question: {name}"]
     return lines, cases
 
 
-def run(lines, cases, *options):
+def outcome(lines, cases, *options):
     """Checks what holds of any run. Returns none if it rightly says that a key is in doubt."""
-    done = command(lines, *options)
-    plans, _, sheet = done.stdout.partition("\nQuestions\n\n")
-    assert plans == "\n".join(f"Generator for {case.name}\n\n{case.generator}" for case in cases)
+    done = run(lines, *options)
+    plans = [f"Generator for {case.name}\n\n{case.generator}" for case in cases]
+    assert done.generators() == "\n".join(plans)
     true_for = lambda values: [case.name for case in cases if values in case.valid]
-    if done.returncode == 1:
-        said = re.search(r"cases (\w+) and (\w+) are both true for \((.*)\)", done.stderr)
+    if done.code == 1:
+        said = re.search(r"cases (\w+) and (\w+) are both true for \((.*)\)", done.told)
         values = tuple(map(int, re.findall(r"-?\d+", said[3])))
         assert said[1] != said[2] and {said[1], said[2]} <= set(true_for(values))
-        assert not sheet and done.stderr.count("\n") == 1
+        assert done.sheet() == ([], []) and done.told.count("\n") == 1
         return None
 
-    found = [tuple(map(int, line.split())) for line in re.findall(r"\d\. ([-\d ]+)\n", sheet)]
+    found = done.combinations()
     assert len(set(found)) == len(found)
-    picks, questions, answers = [], "", ""
-    for number, (a, b, c, d) in reference.numbered(found):
+    picks, questions, answers = [], [], []
+    for a, b, c, d in found:
         [name] = true_for((a, b, c, d))
         picks.append((name, (a, b, c, d)))
-        questions += f"{number} {a} {b} {c} {d}\n{' ' * len(number)} {name}\n"
-        answers += f"{number} A\n{' ' * len(number)} {name} {a - d}\n"
-    assert sheet == (f"{questions}\nAnswer key\n\n{answers}" if found else "")
+        questions.append([f"{a} {b} {c} {d}", name])
+        answers.append(["A", f"{name} {a - d}"])
+    assert done.sheet() == (questions, answers)
 
-    tally, closing = done.stderr.splitlines()
+    tally, _ = done.told.splitlines()
     cut_short = re.findall(r"(\w+) \d+ \(cut short\)", tally)
     counts = collections.Counter(name for name, _ in picks)
     marked = (f"{c.name} {counts[c.name]}{' (cut short)' * (c.name in cut_short)}" for c in cases)
     assert tally == f"exgen: cases: {', '.join(marked)}"
-    said = re.fullmatch(r"exgen: (\d+) versions? in ([\d,]+) steps?: (.*)", closing)
-    assert int(said[1]) == len(picks)
-    return Run(picks, cut_short, int(said[2].replace(",", "")), (done.returncode, said[3]))
+    closing = done.closing()
+    assert closing.versions == len(picks)
+    return Outcome(picks, cut_short, closing.steps, closing.ending)
 
 
 def ending(total, wanted, cut_short):
     if total == wanted:
-        return reference.LOPSIDED if cut_short else reference.ENOUGH
+        return LOPSIDED if cut_short else ENOUGH
     if cut_short:
-        return reference.CUT_SHORT
+        return CUT_SHORT
     if total == 0:
-        return reference.NONE_EXIST
-    return reference.TOO_FEW if wanted else reference.ALL_FOUND
+        return NONE_EXIST
+    return TOO_FEW if wanted else ALL_FOUND
 
 
 def check_all(lines, cases, limit):
-    done = run(lines, cases, "--all", "--limit", limit)
+    done = outcome(lines, cases, "--all", "--limit", limit)
     if done is None:
         return "doubt"
     ends = list(itertools.accumulate(case.steps for case in cases))
@@ -131,7 +115,7 @@ def dealt(count, supplies):
 
 
 def check_count(lines, cases, count, limit, seed):
-    done = run(lines, cases, "--count", count, "--limit", limit, "--seed", seed)
+    done = outcome(lines, cases, "--count", count, "--limit", limit, "--seed", seed)
     if done is None:
         return "doubt"
     counts = collections.Counter(name for name, _ in done.picks)

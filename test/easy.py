@@ -10,7 +10,7 @@ import re
 import subprocess
 import sys
 
-from reference import truth, written
+from brute_force import truth, written
 
 Run = collections.namedtuple("Run", "code printed told")
 

@@ -5,23 +5,11 @@ test/reference.py and test/cases.py check templates like the copy. An argument s
 templates.
 """
 import collections
-import itertools
-import os
 import random
-import re
-import subprocess
 import sys
 
-from reference import ALL_FOUND, NAMES, NONE_EXIST, random_condition, truth, written
-
-
-def run(ranges, body, *options):
-    declarations = [f"{name} in {r[0]}..{r[-1]}" for name, r in ranges.items()]
-    with open("settings", "w") as file:
-        file.write("\n".join(declarations + body))
-    arguments = [os.environ["PROGRAM"], "settings", *map(str, options)]
-    done = subprocess.run(arguments, capture_output=True, text=True)
-    return done.returncode, done.stdout, done.stderr
+from brute_force import NAMES, declarations, random_condition, random_ranges, satisfying, written
+from command import ALL_FOUND, NONE_EXIST, run
 
 
 def as_options(settings):
@@ -41,28 +29,27 @@ def random_body(rng):
 def check(ranges, body, condition, settings, rng):
     """Returns the exit code of a full run."""
     edited = ranges | {name: [value] for name, value in settings.items()}
+    lines, edited_lines = declarations(ranges) + body, declarations(edited) + body
     limit = ["--limit", rng.randrange(60)]
     count = ["--count", rng.randint(1, 9), "--seed", rng.randrange(100)]
     for options in ["--plan"], ["--all"], ["--all", *limit], count, count + limit:
-        assert run(ranges, body, *as_options(settings), *options) == run(edited, body, *options)
+        assert run(lines, *as_options(settings), *options) == run(edited_lines, *options)
 
-    scopes = (dict(zip(NAMES, values)) for values in itertools.product(*ranges.values()))
     valid = [
-        tuple(scope.values())
-        for scope in scopes
-        if settings.items() <= scope.items() and truth(condition, scope) == 1
+        values
+        for values in satisfying(ranges, condition)
+        if settings.items() <= set(zip(NAMES, values))
     ]
-    code, printed, told = run(ranges, body, "--all", *as_options(settings))
-    found = [tuple(map(int, line.split())) for line in re.findall(r"\d\. ([-\d ]+)\n", printed)]
-    assert sorted(found) == valid
-    assert (code, told.rpartition(": ")[2].strip()) == (ALL_FOUND if valid else NONE_EXIST)
+    full = run(lines, "--all", *as_options(settings))
+    assert sorted(full.combinations()) == valid
+    assert full.closing().ending == (ALL_FOUND if valid else NONE_EXIST)
 
     # No version is ever outside the author's ranges.
     name = rng.choice(NAMES)
     outside = rng.choice([ranges[name][0] - 1, ranges[name][-1] + 1])
-    code_outside, printed, told = run(ranges, body, *as_options(settings | {name: outside}))
-    assert (code_outside, printed) == (2, "") and f'"{name}={outside}"' in told
-    return code
+    refused = run(lines, *as_options(settings | {name: outside}))
+    assert (refused.code, refused.printed) == (2, "") and f'"{name}={outside}"' in refused.told
+    return full.code
 
 
 def main():
@@ -70,8 +57,7 @@ def main():
     exits = collections.Counter()
     rounds = int(sys.argv[1]) if len(sys.argv) > 1 else 200
     for _ in range(rounds):
-        lows = [rng.randint(-3, 2) for _ in NAMES]
-        ranges = {name: range(low, low + rng.randint(1, 5)) for name, low in zip(NAMES, lows)}
+        ranges = random_ranges(rng, -3, 2, 5)
         body, condition = random_body(rng)
         settings = {name: rng.choice(ranges[name]) for name in rng.sample(NAMES, rng.randint(1, 4))}
         try:

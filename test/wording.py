@@ -12,7 +12,7 @@ import subprocess
 import sys
 from fractions import Fraction
 
-from reference import NAMES, NoValue, parsed, random_expr, value, written
+from brute_force import NAMES, NoValue, parsed, random_expr, value, written
 
 UNITS = ["1", "x", "x^2", "y", "10^x", "1/x", "x + 1", "x-y", "-y", "(x + y)^2", "y^-1"]
 
