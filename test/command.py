@@ -26,7 +26,10 @@ Closing = collections.namedtuple("Closing", "versions steps ending")
 
 @dataclasses.dataclass
 class Run:
-    """The exit code, standard output, standard error and peak memory of a run."""
+    """The exit code, standard output, standard error and peak memory of a run.
+
+    A child starts with its parent's peak, so `megabytes` is never less than the script's own.
+    """
 
     code: int
     printed: str

@@ -2,25 +2,17 @@
 """Runs the built program on random exercises that are easy, but have ranges too wide for a poor
 plan. The other scripts' ranges are so small that any plan finishes.
 """
-import collections
 import itertools
-import os
 import random
 import re
-import subprocess
 import sys
 
 from brute_force import truth, written
+from command import run
 
-Run = collections.namedtuple("Run", "code printed told")
 
-
-def run(lines, *options):
-    with open("easy", "w") as file:
-        file.write("\n".join([*lines, "question: Q", "answer: A"]))
-    command = [os.environ["PROGRAM"], "easy", *map(str, options)]
-    done = subprocess.run(command, capture_output=True, text=True)
-    return Run(done.returncode, done.stdout, done.stderr)
+def run_worded(lines, *options):
+    return run([*lines, "question: Q", "answer: A"], *options)
 
 
 def check_equation_as_test(rng):
@@ -40,7 +32,7 @@ def check_equation_as_test(rng):
     endings = []
     for test in f"require not {left} != {right}", f"require {left} = {right}":
         exercise = lines + rng.sample([total, test.format(k=k)], 2)
-        endings.append(run(exercise).code)
+        endings.append(run_worded(exercise).code)
     assert endings == [0, 0], (endings, exercise)
 
 
@@ -98,7 +90,7 @@ def check_like_parts(rng):
     part = rng.choice(PARTS[:-1])
     most = 1000 // len(part[0])
     count = rng.choices([rng.randint(2, 16), rng.randint(17, 60), most], [30, 5, 1])[0]
-    alone, done = run(in_parts([part], rng)), run(in_parts([part] * count, rng))
+    alone, done = run_worded(in_parts([part], rng)), run_worded(in_parts([part] * count, rng))
     numbers = [int(name.strip("=")[1:]) for name in order_of(done)]
     assert done.code == 0 and numbers == sorted(numbers), (part, count, done.told)
     assert calculated(done) == {x.replace("0", str(n)) for x in calculated(alone) for n in numbers}
@@ -118,7 +110,7 @@ def check_linked_parts(rng):
     declared = ["total in -100000..100000", "m in 2..9", *(f"{p}x in 0..8" for p in answers)]
     at = rng.choice([sum(" in " in line for line in lines), len(lines)])
     exercise = declared + lines[:at] + link + lines[at:]
-    done = run(exercise)
+    done = run_worded(exercise)
     equations = sum(" = " in line for line in exercise)
     assert done.code == 0 and len(calculated(done)) == equations, (exercise, done.told)
 
@@ -139,7 +131,7 @@ def check_no_vain_loop(rng):
         scopes = itertools.product(range(-1, 3), range(-1, 3), range(-1, 3), [987_654])
         lines = ["a, b, c in -1..2", "x in -1000000..1000000", f"require {written(equation, rng)}"]
         if not any(truth(equation, dict(zip("abcx", scope))) == 1 for scope in scopes):
-            done = run(lines, "--all", "--limit", 1000)
+            done = run_worded(lines, "--all", "--limit", 1000)
             if "x=" in order_of(done):
                 assert done.code in (0, 3), lines
                 return
@@ -155,7 +147,7 @@ def check_draws_go_on(rng):
     lines += [f"require y = {slope} * {x} + k" for x in names]
     settings = [setting for setting in ("m=0", "j=0", "k=3", "y=3") if rng.random() < 0.7]
     options = ["--count", rng.choice([1, 10, 100]), *(f"--set={setting}" for setting in settings)]
-    assert run(lines, *options).code == 0, (lines, options)
+    assert run_worded(lines, *options).code == 0, (lines, options)
 
 
 CHECKS = {

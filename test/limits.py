@@ -1,11 +1,10 @@
 #!/usr/bin/env python3
 """Runs the built program on templates of many shapes that have 1,000 variables and 10,000
 conditions. Each has to run in good time, and be refused with one more of either."""
-import os
 import random
-import subprocess
-import tempfile
 from concurrent.futures import ThreadPoolExecutor
+
+from command import run
 
 NAMES = [f"x{i}" for i in range(1000)]
 rng = random.Random(1)
@@ -28,26 +27,22 @@ SHAPES = {
 }
 
 
-def run(lines, *options):
-    folder = tempfile.mkdtemp(dir=".")
-    with open(f"{folder}/limits", "w") as file:
-        file.write("\n".join([*lines, "question: [[x0]]", "answer: [[x999]]"]))
-    command = [os.environ["PROGRAM"], "limits", *options]
-    return subprocess.run(command, cwd=folder, capture_output=True, text=True, timeout=100)
+def run_worded(lines, *options):
+    return run([*lines, "question: [[x0]]", "answer: [[x999]]"], *options)
 
 
 def expect_refused(lines, column, limit):
-    message = f"exgen: limits:{len(lines)}:{column}: a template can have at most {limit}\n"
+    message = f"exgen: template:{len(lines)}:{column}: a template can have at most {limit}\n"
     for option in "--all", "--plan":
-        done = run(lines, option)
-        assert (done.returncode, done.stdout, done.stderr) == (1, "", message), done.stderr
+        done = run_worded(lines, option)
+        assert (done.code, done.printed, done.told) == (1, "", message), done.told
 
 
 def check_shape(shape):
     lines = [f"{name} in 1..1" for name in NAMES] + [f"require {text}" for text in SHAPES[shape]]
-    done = run(lines, "--all")
-    assert done.returncode == 0, (shape, done.stderr)
-    assert done.stdout.endswith("\nQuestions\n\n1. 1\n\nAnswer key\n\n1. 1\n"), shape
+    done = run_worded(lines, "--all")
+    assert done.code == 0, (shape, done.told)
+    assert done.sheet() == ([["1"]], [["1"]]), shape
     expect_refused([*lines, "y in 1..1"], 1, "1,000 variables")
     expect_refused([*lines, "require x0 > 0"], 9, "10,000 conditions")
 
@@ -57,9 +52,9 @@ def check_cases(variables, cases):
     lines = [f"{', '.join(['x0', *NAMES[1001 - variables :]])} in 1..1"]
     lines += ["require x0 > 0"] * (10_000 - cases)
     lines += ["question: Q", "answer: A", *(f"case c{i}: x999 = {cases - i}" for i in range(cases))]
-    done = run(lines, "--all")
-    assert done.returncode == 0 and f"c{cases - 2} 0, c{cases - 1} 1\n" in done.stderr, done.stderr
-    assert done.stdout.endswith("\nQuestions\n\n1. Q\n   1\n\nAnswer key\n\n1. A\n   1\n")
+    done = run_worded(lines, "--all")
+    assert done.code == 0 and f"c{cases - 2} 0, c{cases - 1} 1\n" in done.told, done.told
+    assert done.sheet() == ([["Q", "1"]], [["A", "1"]])
     expect_refused([*lines[:-1], "case last: 0 < x0 < 2"], 12, "10,000 conditions")
 
 
@@ -67,9 +62,10 @@ def check_settings(shape):
     """With every variable set, ranges of any width take no more work."""
     lines = [f"{', '.join(NAMES)} in -1000000000..1000000000"]
     lines += [f"require {text}" for text in SHAPES[shape]]
-    done = run(lines, "--all", "--limit", "11000", *(f"--set={name}=1" for name in reversed(NAMES)))
-    assert done.returncode == 0, (shape, done.stderr)
-    assert done.stdout.endswith("\nQuestions\n\n1. 1\n\nAnswer key\n\n1. 1\n"), shape
+    settings = [f"--set={name}=1" for name in reversed(NAMES)]
+    done = run_worded(lines, "--all", "--limit", 11_000, *settings)
+    assert done.code == 0, (shape, done.told)
+    assert done.sheet() == ([["1"]], [["1"]]), shape
 
 
 with ThreadPoolExecutor(3) as pool:

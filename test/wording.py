@@ -5,14 +5,14 @@ Each has several lines, with blanks of every style. An argument sets the number 
 """
 import collections
 import itertools
-import os
 import random
 import re
-import subprocess
 import sys
 from fractions import Fraction
 
-from brute_force import NAMES, NoValue, parsed, random_expr, value, written
+from brute_force import NAMES, NoValue, declarations, parsed, random_expr, random_ranges
+from brute_force import satisfying, value, written
+from command import run
 
 UNITS = ["1", "x", "x^2", "y", "10^x", "1/x", "x + 1", "x-y", "-y", "(x + y)^2", "y^-1"]
 
@@ -108,18 +108,6 @@ def shows(text, blank, scope):
     return text == (f"({exact})" if needs_brackets else f"{exact}")
 
 
-def entries(section):
-    """Returns the lines of each numbered entry, and checks the numbers and the indents."""
-    found = []
-    for number, entry in enumerate(re.split(r"\n(?! )", section.rstrip("\n")), 1):
-        label = f"{number}. "
-        lines = entry.split("\n")
-        assert lines[0].startswith(label), entry
-        assert all(line.startswith(" " * len(label)) for line in lines[1:]), entry
-        found.append([line[len(label) :] for line in lines])
-    return found
-
-
 def check_lines(printed, lines, scope):
     for text, blanks in zip(printed, lines, strict=True):
         assert text.startswith("«") and text.endswith("»"), text
@@ -132,9 +120,8 @@ def main():
     exits = collections.Counter()
     rounds = int(sys.argv[1]) if len(sys.argv) > 1 else 300
     for _ in range(rounds):
-        lows = [rng.randint(-4, 2) for _ in NAMES]
-        ranges = [range(low, low + rng.randint(1, 3)) for low in lows]
-        scopes = [dict(zip(NAMES, values)) for values in itertools.product(*ranges)]
+        ranges = random_ranges(rng, -4, 2, 3)
+        scopes = [dict(zip(NAMES, values)) for values in satisfying(ranges)]
 
         # Most templates would otherwise have a blank that can't be filled.
         blanks = (random_blank(rng) for _ in itertools.count())
@@ -143,32 +130,29 @@ def main():
             [[next(kept) for _ in range(rng.randint(1, 3))] for _ in range(rng.randint(1, 3))]
             for _ in range(2)
         )
-        text = "".join(f"{name} in {r[0]}..{r[-1]}\n" for name, r in zip(NAMES, ranges))
-        text += "question: [[a]] [[b]] [[c]] [[d]]\n"
+        lines = declarations(ranges) + ["question: [[a]] [[b]] [[c]] [[d]]"]
         for pair in itertools.zip_longest(answer, question):
             for kind, line in zip(("answer", "question"), pair):
                 if line:
-                    text += f"{kind}: «{'; '.join(blank_text(blank, rng) for blank in line)}»\n"
-        with open("wording", "w", encoding="utf-8") as file:
-            file.write(text)
+                    text = "; ".join(blank_text(blank, rng) for blank in line)
+                    lines.append(f"{kind}: «{text}»")
 
         # Picking them all at random puts them in another order.
         options = rng.choice([["--all"], ["--count", f"{len(scopes)}"]])
-        command = [os.environ["PROGRAM"], "wording", *options]
-        done = subprocess.run(command, capture_output=True, encoding="utf-8")
-        exits[done.returncode] += 1
+        done = run(lines, *options)
+        exits[done.code] += 1
         used = [blank for line in question + answer for blank in line]
         if not all(can_fill(blank, scope) for blank in used for scope in scopes):
-            assert done.returncode == 1 and "Questions" not in done.stdout, text
-            assert done.stderr.endswith("which the conditions allow\n"), text
+            assert done.code == 1 and "Questions" not in done.printed, lines
+            assert done.told.endswith("which the conditions allow\n"), lines
             continue
 
-        assert done.returncode == 0, (text, done.stderr)
-        questions, answers = map(entries, done.stdout.split("\n\n")[3::2])
-        assert len(questions) == len(scopes), text
-        for (values, *asked), answered in zip(questions, answers, strict=True):
-            scope = dict(zip(NAMES, map(int, values.split())))
-            check_lines(asked, question, scope)
+        assert done.code == 0, (lines, done.told)
+        questions, answers = done.sheet()
+        assert len(questions) == len(scopes), lines
+        for values, asked, answered in zip(done.combinations(), questions, answers, strict=True):
+            scope = dict(zip(NAMES, values))
+            check_lines(asked[1:], question, scope)
             check_lines(answered, answer, scope)
 
     # Otherwise the comparison would show little.
