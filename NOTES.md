@@ -73,8 +73,6 @@
   isn't cut short.
 
 ### Wording
-- If a chosen combination leaves a blank with no value, or a decimal would need rounding, that's a
-  mistake in the template: it names the values, and no questions are printed.
 - Versions differ in their variables. If two questions read alike, both are kept, with a note.
 - A unit's brackets have to pair up, and a comma or a `]]` inside them is part of it. Spaces of any
   kind around a unit are dropped.
