@@ -55,8 +55,8 @@ pub fn Known.learn(edit self, test: Condition) {
   }
 }
 
-// A guess that goes further than facts.is_never_negative. It also passes an expression that may
-// have no value, such as `a^2 / b^2`, so nothing but speed may depend on it.
+// A guess that goes further than facts.is_never_negative. It also passes an expression that may be
+// a fraction or have no value, such as `a^2 / b^2`, so nothing but speed may depend on it.
 fn Known.seems_never_negative(self, expr: Expr) -> Bool {
   match expr {
     :abs(_) | :binary(:gcd | :lcm, _, _) => true
